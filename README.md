@@ -1,0 +1,3 @@
+# timestamps
+
+A Stet package that reads calendar, week and day-of-year timestamps, and intervals between them.
