@@ -2,19 +2,27 @@
 
 pub module
 
+import ./src/fraction
 import ./src/problem
 import ./src/syntax
 import ./src/timestamp
 
+pub type Digit = fraction.Digit
+
+pub type Second = timestamp.Second
+
 pub type Timestamp = timestamp.Timestamp
 pub type Precision = timestamp.Precision
+pub type TimeOfDay = timestamp.TimeOfDay
+pub type Fraction = fraction.Fraction
 pub type Problem = problem.Problem
 pub type Field = problem.Field
 
-// Reads a timestamp such as 2024-03-05, 20240305, 2024-W10-2 or 2024-065.
+// Reads a timestamp such as 2024-03-05, 20240305, 2024-W10-2 or 2024-065, which may go on with
+// a time, a fraction and an offset, as in 2024-03-05T09:30:15.25+01:00.
 pub fn parse(text: Str) -> Timestamp fails Problem {
   claim never panics
   claim terminates
 
-  timestamp.resolve(syntax.read_date(text) else fail :malformed_date)
+  timestamp.resolve(syntax.read_timestamp(text))
 }

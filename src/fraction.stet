@@ -2,7 +2,7 @@
 // places than it had, so a fraction of an hour or a minute can be turned into seconds exactly.
 
 pub type Digit = Int where 0 <= it <= 9
-pub type SecondsInUnit = Int where 1 <= it <= 3600
+internal type SecondsInUnit = Int where 1 <= it <= 3600
 
 // The digits after a decimal point, including any zeros at the end.
 pub data Fraction { digits: List<Digit> = [] }
@@ -19,7 +19,7 @@ Fraction is Shown {
 pub fn Fraction.is_zero(self) -> Bool { @digits.all(digit => digit == 0) }
 
 // Converts a fraction of some unit to whole seconds and a fraction of a second.
-pub fn Fraction.in_seconds(self, unit: SecondsInUnit) -> (Int, Fraction) {
+internal fn Fraction.in_seconds(self, unit: SecondsInUnit) -> (Int, Fraction) {
   spec places = @digits.size
   claim 0 <= result.0 < unit and result.1.digits.size == places
   claim result.0 * ten_to(places) + numerator(result.1.digits) == numerator(@digits) * unit

@@ -1,9 +1,13 @@
 // The reasons for which a text is refused.
 
-pub type Field = year | month | day | week | weekday | day_of_year
+pub type Field = year | month | day | week | weekday | day_of_year | hour | minute | second | offset
 
 pub type Problem =
   | malformed_date
+  | malformed_time
+  | malformed_offset
+  // A time follows a year, a month or a week.
+  | time_without_day
   // A field has a value that doesn't exist, as in February 30.
   | out_of_range(Field)
 
@@ -11,6 +15,9 @@ Problem is Shown {
   fn text(self) -> Text {
     match self {
       :malformed_date => "expected a date such as 2024-03-05, 2024-W10-2 or 2024-065"
+      :malformed_time => "expected a time such as 09, 09:30, 09:30:15.25 or 093015"
+      :malformed_offset => "expected an offset such as Z, +01, +01:00 or -0530"
+      :time_without_day => "a time needs a date that names a day"
       :out_of_range(field) => "the {field.name.replace("_", " ")} is out of range"
     }
   }

@@ -2,13 +2,57 @@
 // fields name a real time is decided later.
 
 import ./calendar { DateFields, Numeral }
+import ./fraction { Digit, Fraction }
+import ./problem { Problem }
+
+const separators = ascii_set("Tt ")
+const decimal_marks = ascii_set(".,")
+const offset_marks = ascii_set("Zz+-")
 
 // Text with just one field, such as the year 2024, fits either style.
 pub type Style = compact | punctuated | either
 
+pub table Unit | seconds: Int {
+  hour         | 3600
+  minute       | 60
+  second       | 1
+}
+
+pub data Written { date: WrittenDate, time: WrittenTime? }
 pub data WrittenDate { fields: DateFields, style: Style }
 
-pub fn read_date(text: [u8]) -> WrittenDate? {
+pub data WrittenTime {
+  separator: u8,
+  clock: Clockface,
+  decimals: Decimals?,
+  offset: WrittenOffset?,
+}
+
+// The fields after the last one that was written are 0.
+pub data Clockface {
+  hour: Numeral,
+  minute: Numeral = 0,
+  second: Numeral = 0,
+  last: Unit,
+  style: Style,
+} where (last is not :hour or minute == 0) and (last is :second or second == 0)
+
+// A fraction of the clock's last unit, and the point or comma before it.
+pub data Decimals { mark: u8, fraction: Fraction }
+
+// The mark is a sign, or a Z that has no size after it.
+pub data WrittenOffset { mark: u8, size: Clockface? }
+
+pub fn WrittenTime.fraction(self) -> Fraction { @decimals?.fraction else Fraction {} }
+
+pub fn read_timestamp(text: [u8]) -> Written fails Problem {
+  (date_text, time_text) = split_before(text, separators)
+  date = read_date(date_text) else fail :malformed_date
+  separator = time_text.first() else return Written { date, time: none }
+  Written { date, time: read_time(separator, time_text[1..]) }
+}
+
+fn read_date(text: [u8]) -> WrittenDate? {
   year = try numeral(try text.slice(0, 4))
   (fields, style): (DateFields, Style) = match text[4..] {
     [] => (:year(year), :either)
@@ -28,6 +72,74 @@ pub fn read_date(text: [u8]) -> WrittenDate? {
   }
 
   WrittenDate { fields, style }
+}
+
+fn read_time(separator: u8, text: [u8]) -> WrittenTime fails Problem {
+  (local_text, offset_text) = split_before(text, offset_marks)
+  (clock_text, decimals_text) = split_before(local_text, decimal_marks)
+  clock = read_clock(clock_text) else fail :malformed_time
+  WrittenTime {
+    separator,
+    clock,
+    decimals: read_decimals(decimals_text),
+    offset: read_offset(offset_text),
+  }
+}
+
+fn read_clock(text: [u8]) -> Clockface? {
+  hour = try numeral(try text.slice(0, 2))
+  match text[2..] {
+    [] => Clockface { hour, last: :hour, style: :either }
+    [':', a, b] => Clockface {
+      hour,
+      minute: try numeral([a, b]),
+      last: :minute,
+      style: :punctuated,
+    }
+    [a, b] => Clockface { hour, minute: try numeral([a, b]), last: :minute, style: :compact }
+    [':', a, b, ':', c, d] => Clockface {
+      hour,
+      minute: try numeral([a, b]),
+      second: try numeral([c, d]),
+      last: :second,
+      style: :punctuated,
+    }
+    [a, b, c, d] => Clockface {
+      hour,
+      minute: try numeral([a, b]),
+      second: try numeral([c, d]),
+      last: :second,
+      style: :compact,
+    }
+    else => none
+  }
+}
+
+fn read_decimals(text: [u8]) -> Decimals? fails Problem {
+  mark = try text.first()
+  if text.size == 1 { fail :malformed_time }
+
+  var digits = List<Digit>()
+  for byte in text[1..] {
+    digits.push(Digit.of(Int(byte) - '0') else fail :malformed_time)
+  }
+
+  Decimals { mark, fraction: Fraction { digits } }
+}
+
+fn read_offset(text: [u8]) -> WrittenOffset? fails Problem {
+  mark = try text.first()
+  if text is ['Z' | 'z'] { return WrittenOffset { mark, size: none } }
+
+  size = read_clock(text[1..]) else fail :malformed_offset
+  if mark is not ('+' | '-') or size.last is :second { fail :malformed_offset }
+  WrittenOffset { mark, size }
+}
+
+// Splits the text just before the first of the marks. If it has none, the second part is empty.
+fn split_before(text: [u8], marks: AsciiSet) -> ([u8], [u8]) {
+  at = text.find_in(marks) else text.size
+  (text[..at], text[at..])
 }
 
 fn numeral(digits: [u8]) -> Numeral? { Numeral.of(try digits.parse_digits(10)) }

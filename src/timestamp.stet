@@ -1,24 +1,50 @@
-// The value that a timestamp is read as.
+// The value that a timestamp is read as, and how it's worked out from what was written.
 
-import time { Date }
+import time { Date, Offset }
 import ./calendar { DateFields }
+import ./fraction { Fraction }
 import ./problem { Problem }
-import ./syntax { WrittenDate }
+import ./syntax { Written, WrittenOffset, WrittenTime }
 
-// The smallest unit that was written.
-pub type Precision = year | month | week | day
+// The smallest unit that was written. An hour, a minute or a second may also have decimal places.
+pub type Precision = year | month | week | day | hour | minute | second
 
+pub type Second = Int where 0 <= it <= 59
+
+// The fraction is always of a second. It has as many digits as were written, whatever their unit.
+pub data TimeOfDay {
+  hour: time.Hour,
+  minute: time.MinuteOrSecond,
+  second: Second,
+  fraction: Fraction,
+}
+
+// The date and the time are on the writer's clock, and haven't been moved by the offset.
 pub type Timestamp {
   // For a year, a month or a week, this is its first day.
   pub readonly date: Date,
+  pub readonly time: TimeOfDay?,
+  // The minutes by which the clock is ahead of universal time, or none if the text didn't say.
+  pub readonly offset: Offset?,
   pub readonly precision: Precision,
 }
+  claim (@time is not none) == (@precision is :hour | :minute | :second)
+  claim if @time is none { @offset is none }
 
 Timestamp is Equal
 
-// Shows the punctuated form, with a calendar date for any day.
+// The number of digits in the fraction of the smallest unit, such as 2 for both T09.25 and
+// T09:15:00.00.
+pub fn Timestamp.decimal_places(self) -> Int { @time?.fraction.digits.size else 0 }
+
+// Shows the punctuated form, with a calendar date for any day, and with a fraction of an hour or a
+// minute as the seconds that it comes to.
 Timestamp is Shown {
   fn text(self) -> Text {
+    if @time is some(clock) {
+      return "{@date}T{time_text(clock, @precision)}{offset_text(@offset)}"
+    }
+
     match @precision {
       :year => @date.year.zero_pad(4)
       :month => "{@date.year_month()}"
@@ -26,13 +52,72 @@ Timestamp is Shown {
         (year, week) = @date.iso_week()
         "{year.zero_pad(4)}-W{week.zero_pad(2)}"
       }
-      :day => "{@date}"
+      else => "{@date}"
     }
   }
 }
 
-pub fn resolve(written: WrittenDate) -> Timestamp fails Problem {
-  Timestamp { date: written.fields.first_day(), precision: date_precision(written.fields) }
+fn time_text(clock: TimeOfDay, precision: Precision) -> Text {
+  has_fraction = not clock.fraction.digits.is_empty()
+  var text = clock.hour.zero_pad(2)
+  if has_fraction or precision is not :hour { text.add(":{clock.minute.zero_pad(2)}") }
+  if has_fraction or precision is :second { text.add(":{clock.second.zero_pad(2)}") }
+  if has_fraction { text.add(".{clock.fraction}") }
+  text
+}
+
+fn offset_text(offset: Offset?) -> Text {
+  minutes = offset else return ""
+  if minutes == 0 { return "Z" }
+  sign = if minutes < 0 { "-" } else { "+" }
+  "{sign}{(minutes.abs() / 60).zero_pad(2)}:{(minutes.abs() % 60).zero_pad(2)}"
+}
+
+pub fn resolve(written: Written) -> Timestamp fails Problem {
+  date = written.date.fields.first_day()
+  precision = precision_of(written)
+  written_time = written.time else return Timestamp { date, time: none, offset: none, precision }
+
+  if date_precision(written.date.fields) is not :day { fail :time_without_day }
+  Timestamp {
+    date,
+    time: time_of_day(written_time),
+    offset: offset_in_minutes(written_time.offset),
+    precision,
+  }
+}
+
+fn time_of_day(written: WrittenTime) -> TimeOfDay fails Problem {
+  clock = written.clock
+  if clock.hour > 23 { fail :out_of_range(:hour) }
+  if clock.minute > 59 { fail :out_of_range(:minute) }
+  if clock.second > 59 { fail :out_of_range(:second) }
+
+  (seconds, rest) = written.fraction().in_seconds(clock.last.seconds)
+  TimeOfDay {
+    hour: clock.hour,
+    minute: clock.minute + seconds / 60,
+    second: clock.second + seconds % 60,
+    fraction: rest,
+  }
+}
+
+fn offset_in_minutes(written: WrittenOffset?) -> Offset? fails Problem {
+  offset = try written
+  size = offset.size else return 0
+  if size.hour > 23 or size.minute > 59 { fail :out_of_range(:offset) }
+
+  minutes = size.hour * 60 + size.minute
+  if offset.mark == '-' { -minutes } else { minutes }
+}
+
+fn precision_of(written: Written) -> Precision {
+  written_time = written.time else return date_precision(written.date.fields)
+  match written_time.clock.last {
+    :hour => :hour
+    :minute => :minute
+    :second => :second
+  }
 }
 
 table date_precision(fields: DateFields) -> Precision {
