@@ -45,6 +45,11 @@ pub data WrittenOffset { mark: u8, size: Clockface? }
 
 pub fn WrittenTime.fraction(self) -> Fraction { @decimals?.fraction else Fraction {} }
 
+// Whether this is exactly 24:00, the midnight that ends a day.
+pub fn WrittenTime.is_end_of_day(self) -> Bool {
+  @clock.hour == 24 and @clock.minute == 0 and @clock.second == 0 and @fraction().is_zero()
+}
+
 pub fn read_timestamp(text: [u8]) -> Written fails Problem {
   (date_text, time_text) = split_before(text, separators)
   date = read_date(date_text) else fail :malformed_date

@@ -9,7 +9,8 @@ import ./syntax { Written, WrittenOffset, WrittenTime }
 // The smallest unit that was written. An hour, a minute or a second may also have decimal places.
 pub type Precision = year | month | week | day | hour | minute | second
 
-pub type Second = Int where 0 <= it <= 59
+// The second 60 is a leap second.
+pub type Second = Int where 0 <= it <= 60
 
 // The fraction is always of a second. It has as many digits as were written, whatever their unit.
 pub data TimeOfDay {
@@ -74,32 +75,50 @@ fn offset_text(offset: Offset?) -> Text {
 }
 
 pub fn resolve(written: Written) -> Timestamp fails Problem {
-  date = written.date.fields.first_day()
+  day = written.date.fields.first_day()
   precision = precision_of(written)
-  written_time = written.time else return Timestamp { date, time: none, offset: none, precision }
-
+  written_time = written.time
+    else return Timestamp { date: day, time: none, offset: none, precision }
   if date_precision(written.date.fields) is not :day { fail :time_without_day }
-  Timestamp {
-    date,
-    time: time_of_day(written_time),
-    offset: offset_in_minutes(written_time.offset),
-    precision,
+
+  clock = time_of_day(written_time)
+  offset = offset_in_minutes(written_time.offset)
+  if clock.second == 60 and not can_have_leap_second(day, clock, offset) {
+    fail :out_of_range(:second)
   }
+
+  date = if written_time.is_end_of_day() {
+    day.plus_days(1) else fail :out_of_range(:year)
+  } else {
+    day
+  }
+
+  Timestamp { date, time: clock, offset, precision }
 }
 
 fn time_of_day(written: WrittenTime) -> TimeOfDay fails Problem {
   clock = written.clock
-  if clock.hour > 23 { fail :out_of_range(:hour) }
+  hour = if written.is_end_of_day() { 0 } else { clock.hour }
+  if hour > 23 { fail :out_of_range(:hour) }
   if clock.minute > 59 { fail :out_of_range(:minute) }
-  if clock.second > 59 { fail :out_of_range(:second) }
+  if clock.second > 60 { fail :out_of_range(:second) }
 
   (seconds, rest) = written.fraction().in_seconds(clock.last.seconds)
   TimeOfDay {
-    hour: clock.hour,
+    hour,
     minute: clock.minute + seconds / 60,
     second: clock.second + seconds % 60,
     fraction: rest,
   }
+}
+
+// A leap second ends a month in universal time. On a clock whose offset isn't known, that could be
+// the end of any minute.
+fn can_have_leap_second(date: Date, clock: TimeOfDay, offset: Offset?) -> Bool {
+  ahead = offset else return true
+  next_universal_minute = clock.hour * 60 + clock.minute + 1 - ahead
+  (next_universal_minute == 0 and date.day == 1)
+    or (next_universal_minute == 24 * 60 and date.day == time.days_in_month(date.year, date.month))
 }
 
 fn offset_in_minutes(written: WrittenOffset?) -> Offset? fails Problem {

@@ -85,3 +85,32 @@ test "a time that doesn't exist is refused" {
   expect offset(each("+24", "-01:60")) fails :out_of_range(:offset)
   expect parse(each("2024T09", "2024-03T09", "2024-W10T09")) fails :time_without_day
 }
+
+test "24:00 is the start of the next day" {
+  expect parse("2024-02-28T24:00") == parse("2024-02-29T00:00")
+  expect parse("2024-366T24:00:00.000Z") == parse("2025-01-01T00:00:00.000Z")
+  expect parse(
+    "2024-03-05T24{each(":01", ":00:01", ".1", ":00:00.0000000000001")}"
+  ) fails :out_of_range(:hour)
+  expect parse("9999-12-31T24") fails :out_of_range(:year)
+}
+
+test "a leap second is kept as it was written" {
+  text = each(
+    "2016-12-31T23:59:60Z",
+    "2016-12-31T15:59:60.5-08:00",
+    "2017-01-01T05:29:60+05:30",
+    "2017-01-01T00:59:60",
+  )
+  expect shown(text) == text
+}
+
+test "a leap second has to end a month in universal time" {
+  text = each(
+    "2016-12-31T23:58:60Z",
+    "2016-12-30T23:59:60Z",
+    "2016-12-31T23:59:60+01:00",
+    "2016-12-31T00:59:60+01:00",
+  )
+  expect parse(text) fails :out_of_range(:second)
+}
