@@ -23,6 +23,15 @@ pub type Field = problem.Field
 pub fn parse(text: Str) -> Timestamp fails Problem {
   claim never panics
   claim terminates
+  claim if succeeds { timestamp.means(syntax.read_timestamp(text), result) }
+  claim if succeeds { (result.offset is not none) == gives_offset(text) }
 
   timestamp.resolve(syntax.read_timestamp(text))
+}
+
+// Whether a Z or a sign comes anywhere after the mark that starts the time.
+spec fn gives_offset(text: [u8]) -> Bool {
+  any i in 0..text.size {
+    text[i] is 'T' | 't' | ' ' and any j in i + 1..text.size { text[j] is 'Z' | 'z' | '+' | '-' }
+  }
 }

@@ -2,7 +2,7 @@
 
 import time { Date, Offset }
 import ./calendar { DateFields }
-import ./fraction { Fraction }
+import ./fraction { Fraction, numerator, ten_to }
 import ./problem { Problem }
 import ./syntax { Written, WrittenOffset, WrittenTime }
 
@@ -75,6 +75,9 @@ fn offset_text(offset: Offset?) -> Text {
 }
 
 pub fn resolve(written: Written) -> Timestamp fails Problem {
+  claim if succeeds { means(written, result) }
+  claim if written.date.fields.first_day() succeeds and has_ordinary_time(written) { succeeds }
+
   day = written.date.fields.first_day()
   precision = precision_of(written)
   written_time = written.time
@@ -144,4 +147,65 @@ table date_precision(fields: DateFields) -> Precision {
   :month(_, _) => :month
   :week(_, _)  => :week
   :calendar_day(_, _, _) or :week_day(_, _, _) or :ordinal_day(_, _) => :day
+}
+
+// Whether the timestamp has the day, the time and the offset that were written.
+pub spec fn means(written: Written, stamp: Timestamp) -> Bool {
+  written_time = written.time
+    else return written.date.fields.names(stamp.date)
+      and stamp.time is none
+      and stamp.offset is none
+  clock = stamp.time else return false
+
+  is_on_day = if written_time.clock.hour == 24 {
+    any day: Date {
+      written.date.fields.names(day) and time.epoch_day(stamp.date) == time.epoch_day(day) + 1
+    }
+  } else {
+    written.date.fields.names(stamp.date)
+  }
+
+  is_on_day
+    and is_same_time(written_time, clock)
+    and is_same_offset(written_time.offset, stamp.offset)
+}
+
+// Both sides are in seconds since midnight, multiplied by 10 for each decimal place.
+spec fn is_same_time(written: WrittenTime, clock: TimeOfDay) -> Bool {
+  face = written.clock
+  digits = if written.decimals is some(decimals) { decimals.fraction.digits } else { [] }
+  unit = match face.last {
+    :hour => 3600
+    :minute => 60
+    :second => 1
+  }
+
+  scale = ten_to(digits.size)
+
+  clock.fraction.digits.size == digits.size
+    and (clock.hour * 3600 + clock.minute * 60 + clock.second) * scale
+        + numerator(clock.fraction.digits)
+      == (face.hour % 24 * 3600 + face.minute * 60 + face.second) * scale + numerator(digits) * unit
+}
+
+spec fn is_same_offset(written: WrittenOffset?, minutes: Offset?) -> Bool {
+  offset = written else return minutes is none
+  ahead = minutes else return false
+  size = offset.size else return ahead == 0
+  ahead == (size.hour * 60 + size.minute) * if offset.mark == '-' { -1 } else { 1 }
+}
+
+// Whether any time that's given is on a day, and in range without being 24:00 or a leap second.
+spec fn has_ordinary_time(written: Written) -> Bool {
+  written_time = written.time else return true
+  face = written_time.clock
+  written.date.fields is :calendar_day(_, _, _) | :week_day(_, _, _) | :ordinal_day(_, _)
+    and face.hour < 24
+    and face.minute < 60
+    and face.second < 60
+    and if written_time.offset?.size is some(size) {
+      size.hour < 24 and size.minute < 60
+    } else {
+      true
+    }
 }
