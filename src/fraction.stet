@@ -18,6 +18,37 @@ Fraction is Shown {
 
 pub fn Fraction.is_zero(self) -> Bool { @digits.all(digit => digit == 0) }
 
+// Compares by value, so that neither of .5 and .50 is less than the other.
+pub fn Fraction.is_less_than(self, other: Fraction) -> Bool {
+  claim result == is_less(@digits, other.digits)
+
+  for at in 0..max(@digits.size, other.digits.size) {
+    invariant is_less(@digits, other.digits)
+      == is_less(digits_from(@digits, at), digits_from(other.digits, at))
+
+    proof first_digits_decide(digits_from(@digits, at), digits_from(other.digits, at))
+
+    if @digit(at) != other.digit(at) { return @digit(at) < other.digit(at) }
+  }
+
+  false
+}
+
+// The first six digits as a number, which rounds down.
+pub fn Fraction.millionths(self) -> Int {
+  claim 0 <= result < 1_000_000
+
+  100_000 * @digit(0)
+    + 10_000 * @digit(1)
+    + 1000 * @digit(2)
+    + 100 * @digit(3)
+    + 10 * @digit(4)
+    + @digit(5)
+}
+
+// A fraction goes on with zeros after the digits that were written.
+fn Fraction.digit(self, at: Size) -> Digit { @digits.get(at) else 0 }
+
 // Converts a fraction of some unit to whole seconds and a fraction of a second.
 internal fn Fraction.in_seconds(self, unit: SecondsInUnit) -> (Int, Fraction) {
   spec places = @digits.size
@@ -41,6 +72,8 @@ internal fn Fraction.in_seconds(self, unit: SecondsInUnit) -> (Int, Fraction) {
 
 // The number that the digits spell. A fraction's value is this, divided by 10 for each digit.
 pub spec fn numerator(digits: [Digit]) -> Int {
+  claim 0 <= result < ten_to(digits.size)
+
   first = digits.first() else return 0
   first * ten_to(digits.size - 1) + numerator(digits[1..])
 }
@@ -49,4 +82,22 @@ pub spec fn ten_to(power: Int) -> Int {
   claim result >= 1
 
   if power <= 0 { 1 } else { 10 * ten_to(power - 1) }
+}
+
+// Compares two fractions by bringing them to the same denominator.
+pub spec fn is_less(a: [Digit], b: [Digit]) -> Bool {
+  numerator(a) * ten_to(b.size) < numerator(b) * ten_to(a.size)
+}
+
+spec fn digits_from(digits: [Digit], at: Int) -> [Digit] { digits[at.clamp(0, digits.size)..] }
+
+proof fn first_digits_decide(a: [Digit], b: [Digit]) {
+  spec first_a = a.first() else 0
+  spec first_b = b.first() else 0
+  claim is_less(a, b)
+    == if first_a != first_b {
+      first_a < first_b
+    } else {
+      is_less(digits_from(a, 1), digits_from(b, 1))
+    }
 }

@@ -2,7 +2,7 @@
 
 import time { Date, Offset }
 import ./calendar { DateFields }
-import ./fraction { Fraction, numerator, ten_to }
+import ./fraction { Fraction, is_less, numerator, ten_to }
 import ./problem { Problem }
 import ./syntax { Written, WrittenOffset, WrittenTime }
 
@@ -37,6 +37,60 @@ Timestamp is Equal
 // The number of digits in the fraction of the smallest unit, such as 2 for both T09.25 and
 // T09:15:00.00.
 pub fn Timestamp.decimal_places(self) -> Int { @time?.fraction.digits.size else 0 }
+
+// The instant at which this starts, or none if it has no offset. A Moment counts microseconds and
+// has no leap seconds, so this is the latest Moment that isn't after the timestamp.
+pub fn Timestamp.moment(self) -> Moment? {
+  claim (result is none) == (@offset is none)
+
+  @moment_assuming(try @offset)
+}
+
+// The same as `moment`, but if the text gave no offset, this many minutes are used for it.
+pub fn Timestamp.moment_assuming(self, offset: Offset) -> Moment {
+  minute = @local_minute() - (@offset else offset)
+  micros = if @second() == 60 {
+    59_999_999
+  } else {
+    @second() * 1_000_000 + @fraction().millionths()
+  }
+
+  Moment.epoch() + minute * 1m + micros * 1us
+}
+
+// Whether this starts before the other does, to the last digit. If only one of them has an offset
+// there's no telling, and the result is none. If neither has, they're taken to be on one clock.
+pub fn Timestamp.is_before(self, other: Timestamp) -> Bool? {
+  claim (result is none) == ((@offset is none) != (other.offset is none))
+  claim if result is some(answer) { answer == is_earlier(self, other) }
+
+  if (@offset is none) != (other.offset is none) { none } else { starts_before(self, other) }
+}
+
+// Compares in universal time if both have an offset, and otherwise as they were written.
+pub fn starts_before(a: Timestamp, b: Timestamp) -> Bool {
+  claim result == is_earlier(a, b)
+
+  var minutes_apart = b.local_minute() - a.local_minute()
+  if a.offset is some(offset_a) and b.offset is some(offset_b) {
+    minutes_apart += offset_a - offset_b
+  }
+
+  if minutes_apart != 0 { return minutes_apart > 0 }
+  if a.second() != b.second() { return a.second() < b.second() }
+  a.fraction().is_less_than(b.fraction())
+}
+
+// The whole minutes since the start of 1970, on the writer's clock.
+fn Timestamp.local_minute(self) -> Int {
+  midnight = @date.day_number() * 24 * 60
+  clock = @time else return midnight
+  midnight + clock.hour * 60 + clock.minute
+}
+
+fn Timestamp.second(self) -> Second { @time?.second else 0 }
+
+fn Timestamp.fraction(self) -> Fraction { @time?.fraction else Fraction {} }
 
 // Shows the punctuated form, with a calendar date for any day, and with a fraction of an hour or a
 // minute as the seconds that it comes to.
@@ -208,4 +262,26 @@ spec fn has_ordinary_time(written: Written) -> Bool {
     } else {
       true
     }
+}
+
+// Whether a starts before b. Offsets count only if both have one.
+pub spec fn is_earlier(a: Timestamp, b: Timestamp) -> Bool {
+  (second_a, second_b) = if a.offset is some(offset_a) and b.offset is some(offset_b) {
+    (second_number(a, offset_a), second_number(b, offset_b))
+  } else {
+    (second_number(a, 0), second_number(b, 0))
+  }
+
+  second_a < second_b or (second_a == second_b and is_less(fraction_digits(a), fraction_digits(b)))
+}
+
+// Numbers the seconds in order, with 61 to each minute so that there's room for a leap second.
+spec fn second_number(stamp: Timestamp, offset: Int) -> Int {
+  hours = time.epoch_day(stamp.date) * 24 + (stamp.time?.hour else 0)
+  minutes = hours * 60 + (stamp.time?.minute else 0) - offset
+  minutes * 61 + (stamp.time?.second else 0)
+}
+
+spec fn fraction_digits(stamp: Timestamp) -> [fraction.Digit] {
+  if stamp.time is some(clock) { clock.fraction.digits } else { [] }
 }
