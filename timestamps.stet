@@ -2,8 +2,10 @@
 
 pub module
 
+import ./src/form
 import ./src/fraction
 import ./src/problem
+import ./src/profile { check_forms, is_permitted }
 import ./src/syntax
 import ./src/timestamp
 
@@ -15,18 +17,51 @@ pub type Timestamp = timestamp.Timestamp
 pub type Precision = timestamp.Precision
 pub type TimeOfDay = timestamp.TimeOfDay
 pub type Fraction = fraction.Fraction
+pub type Profile = profile.Profile
+pub type Form = form.Form
 pub type Problem = problem.Problem
 pub type Field = problem.Field
 
+// Every form that has just one reading, including the ways in which feeds depart from ISO 8601.
+pub const unambiguous: Profile = Profile.of(Form.all)
+
+// The forms that ISO 8601 has.
+pub const iso_8601: Profile = Profile.of(Form.all)
+  .without([:mixed_styles, :negative_zero_offset, :space_separator, :lower_case])
+
+// RFC 3339's date-time, such as 2024-03-05T09:30:15.25+01:00, which always has an offset.
+pub const rfc_3339: Profile = Profile.of([
+  :calendar_date,
+  :punctuated,
+  :second_precision,
+  :second_fraction,
+  :z_offset,
+  :numeric_offset,
+  :negative_zero_offset,
+  :lower_case,
+  :leap_second,
+])
+
 // Reads a timestamp such as 2024-03-05, 20240305, 2024-W10-2 or 2024-065, which may go on with
 // a time, a fraction and an offset, as in 2024-03-05T09:30:15.25+01:00.
-pub fn parse(text: Str) -> Timestamp fails Problem {
+pub fn parse(text: Str, permitted: Profile = unambiguous) -> Timestamp fails Problem {
   claim never panics
   claim terminates
   claim if succeeds { timestamp.means(syntax.read_timestamp(text), result) }
   claim if succeeds { (result.offset is not none) == gives_offset(text) }
+  claim if succeeds { is_permitted(syntax.read_timestamp(text), permitted) }
+  claim if succeeds and result.time is not none and result.offset is none {
+    permitted.permits(:time_without_offset)
+  }
 
-  timestamp.resolve(syntax.read_timestamp(text))
+  accept(syntax.read_timestamp(text), permitted)
+}
+
+// The value comes first, so that a time that doesn't exist isn't blamed on the profile.
+fn accept(written: syntax.Written, permitted: Profile) -> Timestamp fails Problem {
+  stamp = timestamp.resolve(written)
+  check_forms(written, permitted)
+  stamp
 }
 
 // Whether a Z or a sign comes anywhere after the mark that starts the time.

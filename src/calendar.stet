@@ -15,6 +15,8 @@ pub type DateFields =
   | week_day(Year, Numeral, Numeral)
   | ordinal_day(Year, Numeral)
 
+pub fn DateFields.is_day(self) -> Bool { self is not (:year(_) | :month(_, _) | :week(_, _)) }
+
 // Returns the day that the fields name, or the first day of the year, month or week that they name.
 pub fn DateFields.first_day(self) -> Date fails Problem {
   claim if succeeds { @names(result) }

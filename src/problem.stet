@@ -1,5 +1,7 @@
 // The reasons for which a text is refused.
 
+import ./form { Form }
+
 pub type Field = year | month | day | week | weekday | day_of_year | hour | minute | second | offset
 
 pub type Problem =
@@ -10,6 +12,8 @@ pub type Problem =
   | time_without_day
   // A field has a value that doesn't exist, as in February 30.
   | out_of_range(Field)
+  // This is the first of the text's forms that the profile lacks.
+  | not_permitted(Form)
 
 Problem is Shown {
   fn text(self) -> Text {
@@ -19,6 +23,7 @@ Problem is Shown {
       :malformed_offset => "expected an offset such as Z, +01, +01:00 or -0530"
       :time_without_day => "a time needs a date that names a day"
       :out_of_range(field) => "the {field.name.replace("_", " ")} is out of range"
+      :not_permitted(form) => "the profile doesn't permit {form.description}"
     }
   }
 }

@@ -136,7 +136,7 @@ pub fn resolve(written: Written) -> Timestamp fails Problem {
   precision = precision_of(written)
   written_time = written.time
     else return Timestamp { date: day, time: none, offset: none, precision }
-  if date_precision(written.date.fields) is not :day { fail :time_without_day }
+  if not written.date.fields.is_day() { fail :time_without_day }
 
   clock = time_of_day(written_time)
   offset = offset_in_minutes(written_time.offset)

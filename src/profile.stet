@@ -1,0 +1,94 @@
+// Decides which forms a text uses, and whether its reader permits them.
+
+import ./form { Form }
+import ./problem { Problem }
+import ./syntax { Style, Unit, Written, WrittenOffset }
+
+pub data Profile { forms: Set<Form> }
+
+pub fn Profile.of(forms: [Form]) -> Profile {
+  claim every form: Form { result.permits(form) == forms.has(form) }
+
+  Profile { forms: Set.of(forms) }
+}
+
+pub fn Profile.permits(self, form: Form) -> Bool { @forms.has(form) }
+
+pub fn Profile.allowing(self, forms: [Form]) -> Profile {
+  claim every form: Form { result.permits(form) == (@permits(form) or forms.has(form)) }
+
+  Profile { forms: @forms.union(Set.of(forms)) }
+}
+
+pub fn Profile.without(self, forms: [Form]) -> Profile {
+  claim every form: Form {
+    result.permits(form) == (@permits(form) and not forms.has(form))
+  }
+
+  Profile { forms: @forms.difference(Set.of(forms)) }
+}
+
+pub fn check_forms(written: Written, profile: Profile) fails Problem {
+  claim succeeds == is_permitted(written, profile)
+
+  for form in Form.all {
+    if has_form(written, form) and not profile.permits(form) { fail :not_permitted(form) }
+  }
+}
+
+pub spec fn is_permitted(written: Written, profile: Profile) -> Bool {
+  every form: Form {
+    if has_form(written, form) { profile.permits(form) }
+  }
+}
+
+fn has_form(written: Written, form: Form) -> Bool {
+  Written { date, time } = written
+  match form {
+    :calendar_date => date.fields is :year(_) | :month(_, _) | :calendar_day(_, _, _)
+    :week_date => date.fields is :week(_, _) | :week_day(_, _, _)
+    :ordinal_date => date.fields is :ordinal_day(_, _)
+
+    :compact => has_style(written, :compact)
+    :punctuated => has_style(written, :punctuated)
+    :mixed_styles => has_style(written, :compact) and has_style(written, :punctuated)
+
+    :year_precision => date.fields is :year(_)
+    :month_precision => date.fields is :month(_, _)
+    :week_precision => date.fields is :week(_, _)
+    :day_precision => date.fields.is_day() and time is none
+    :hour_precision => time?.clock.last == :hour
+    :minute_precision => time?.clock.last == :minute
+    :second_precision => time?.clock.last == :second
+
+    :hour_fraction => has_fraction_of(written, :hour)
+    :minute_fraction => has_fraction_of(written, :minute)
+    :second_fraction => has_fraction_of(written, :second)
+    :decimal_comma => time?.decimals?.mark == ','
+
+    :time_without_offset => time is not none and time?.offset is none
+    :z_offset => time?.offset?.mark is some('Z' | 'z')
+    :numeric_offset => time?.offset?.size is not none
+    :hour_offset => time?.offset?.size?.last == :hour
+    :negative_zero_offset => time?.offset is some(offset) and is_negative_zero(offset)
+
+    :space_separator => time?.separator == ' '
+    :lower_case => time?.separator == 't' or time?.offset?.mark == 'z'
+    :end_of_day => time is some(written_time) and written_time.is_end_of_day()
+    :leap_second => time?.clock.second == 60
+  }
+}
+
+fn has_style(written: Written, style: Style) -> Bool {
+  written.date.style == style
+    or written.time?.clock.style == style
+    or written.time?.offset?.size?.style == style
+}
+
+fn has_fraction_of(written: Written, unit: Unit) -> Bool {
+  written.time is some(time) and time.decimals is not none and time.clock.last == unit
+}
+
+fn is_negative_zero(offset: WrittenOffset) -> Bool {
+  offset.mark == '-' and offset.size is some(size) and size.hour == 0 and size.minute == 0
+}

@@ -1,0 +1,103 @@
+import timestamps { Form, Profile, iso_8601, unambiguous, parse, rfc_3339 }
+
+// The forms that the text is refused without. It has to be accepted with only those.
+fn forms(text: Str) -> Text {
+  var needed = List<Form>()
+  for form in Form.all {
+    _ = parse(text, unambiguous.without([form])) catch problem {
+      expect problem == :not_permitted(form)
+      needed.push(form)
+    }
+  }
+
+  expect parse(text, Profile.of(needed)) == parse(text)
+  needed.map(form => form.name).join(" ")
+}
+
+test "a date needs exactly the forms that it's written in" {
+  expect forms("2024") == "calendar_date year_precision"
+  expect forms("2024-03") == "calendar_date month_precision"
+  expect forms("2024-03-05") == "calendar_date punctuated day_precision"
+  expect forms("20240305") == "calendar_date compact day_precision"
+  expect forms("2024-W10") == "week_date punctuated week_precision"
+  expect forms("2024W10") == "week_date compact week_precision"
+  expect forms("2024-W10-2") == "week_date punctuated day_precision"
+  expect forms("2024W102") == "week_date compact day_precision"
+  expect forms("2024-065") == "ordinal_date punctuated day_precision"
+  expect forms("2024065") == "ordinal_date compact day_precision"
+}
+
+fn time_forms(text: Str) -> Text {
+  forms("2016-12-31{text}").replace("calendar_date ", "").replace("punctuated ", "")
+}
+
+test time_forms {
+  "T09"               => "hour_precision time_without_offset"
+  "T09.5Z"            => "hour_precision hour_fraction z_offset"
+  "T09:30,5Z"         => "minute_precision minute_fraction decimal_comma z_offset"
+  "T09:30:15.5+00:00" => "second_precision second_fraction numeric_offset"
+  "T0930Z"            => "compact mixed_styles minute_precision z_offset"
+  "T093015Z"          => "compact mixed_styles second_precision z_offset"
+  "T09:30-0030"       => "compact mixed_styles minute_precision numeric_offset"
+  "T09:30-01"         => "minute_precision numeric_offset hour_offset"
+  "T09:30-00:00"      => "minute_precision numeric_offset negative_zero_offset"
+  " 09:30Z"           => "minute_precision z_offset space_separator"
+  "t09:30Z"           => "minute_precision z_offset lower_case"
+  "T09:30z"           => "minute_precision z_offset lower_case"
+  "T24:00Z"           => "minute_precision z_offset end_of_day"
+  "T23:59:60Z"        => "second_precision z_offset leap_second"
+}
+
+test "a part with one field fits either style" {
+  expect parse("20240305T09+01", unambiguous.without([:punctuated])) succeeds
+  expect parse("2024-03-05T09+01", unambiguous.without([:compact])) succeeds
+}
+
+test "ISO 8601 refuses the ways in which feeds depart from it" {
+  expect parse(each("2024W102T0930,5+0100", "2024-065T24:00", "2024-03"), iso_8601) succeeds
+  expect parse("2024-03-05T09:30+0100", iso_8601) fails :not_permitted(:mixed_styles)
+  expect parse(
+    each("20240305T09:30", "20240305T09:30:15", "20240305T09+01:00"),
+    iso_8601,
+  ) fails :not_permitted(:mixed_styles)
+  expect parse("2024-03-05 09:30", iso_8601) fails :not_permitted(:space_separator)
+  expect parse("2024-03-05T09:30z", iso_8601) fails :not_permitted(:lower_case)
+  expect parse("2024-03-05T09:30-00:00", iso_8601) fails :not_permitted(:negative_zero_offset)
+}
+
+test "RFC 3339 accepts its own examples" {
+  text = each(
+    "1985-04-12T23:20:50.52Z",
+    "1996-12-19T16:39:57-08:00",
+    "1990-12-31T23:59:60Z",
+    "1990-12-31T15:59:60-08:00",
+    "1937-01-01T12:00:27.87+00:20",
+    "1985-04-12t23:20:50z",
+    "1985-04-12T23:20:50-00:00",
+  )
+  expect parse(text, rfc_3339) succeeds
+}
+
+test "RFC 3339 refuses what its grammar doesn't have" {
+  text = each(
+    "2024-03-05",
+    "2024-03-05T09:30Z",
+    "2024-03-05T09:30:00",
+    "20240305T093000Z",
+    "2024-065T09:30:00Z",
+    "2024-03-05T09:30:00,5Z",
+    "2024-03-05T09:30:00+01",
+    "2024-03-05T09:30:00+0100",
+    "2024-03-05T24:00:00Z",
+    "2024-03-05 09:30:00Z",
+  )
+  expect parse(text, rfc_3339) fails :not_permitted(_)
+}
+
+test "a profile can be widened" {
+  expect parse("2024-03-05 09:30:00Z", rfc_3339.allowing([:space_separator])) succeeds
+}
+
+test "a time that doesn't exist isn't blamed on the profile" {
+  expect parse("2023-W53-1", rfc_3339) fails :out_of_range(:week)
+}
