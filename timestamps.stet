@@ -4,6 +4,7 @@ pub module
 
 import ./src/form
 import ./src/fraction
+import ./src/interval
 import ./src/problem
 import ./src/profile { check_forms, is_permitted }
 import ./src/syntax
@@ -14,6 +15,7 @@ pub type Digit = fraction.Digit
 pub type Second = timestamp.Second
 
 pub type Timestamp = timestamp.Timestamp
+pub type Interval = interval.Interval
 pub type Precision = timestamp.Precision
 pub type TimeOfDay = timestamp.TimeOfDay
 pub type Fraction = fraction.Fraction
@@ -55,6 +57,16 @@ pub fn parse(text: Str, permitted: Profile = unambiguous) -> Timestamp fails Pro
   }
 
   accept(syntax.read_timestamp(text), permitted)
+}
+
+// Reads two timestamps with a / between them.
+pub fn parse_interval(text: Str, permitted: Profile = unambiguous) -> Interval fails Problem {
+  claim never panics
+  claim terminates
+
+  (start_text, end_text) = text.cut('/')
+  end = syntax.read_timestamp(end_text else fail :missing_slash)
+  interval.between(parse(start_text, permitted), accept(end, permitted))
 }
 
 // The value comes first, so that a time that doesn't exist isn't blamed on the profile.

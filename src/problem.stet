@@ -14,6 +14,9 @@ pub type Problem =
   | out_of_range(Field)
   // This is the first of the text's forms that the profile lacks.
   | not_permitted(Form)
+  | missing_slash
+  | offset_on_one_end
+  | ends_before_start
 
 Problem is Shown {
   fn text(self) -> Text {
@@ -24,6 +27,9 @@ Problem is Shown {
       :time_without_day => "a time needs a date that names a day"
       :out_of_range(field) => "the {field.name.replace("_", " ")} is out of range"
       :not_permitted(form) => "the profile doesn't permit {form.description}"
+      :missing_slash => "expected a / between the start and the end"
+      :offset_on_one_end => "only one of the two times has an offset, so their order is unknown"
+      :ends_before_start => "the interval ends before it starts"
     }
   }
 }

@@ -1,0 +1,33 @@
+// A pair of timestamps that are in order.
+
+import ./problem { Problem }
+import ./timestamp { Timestamp, is_earlier, starts_before }
+
+// Each end keeps its own precision. An end with no time has no offset, and is compared with the
+// other end as that was written.
+pub type Interval { pub readonly start: Timestamp, pub readonly end: Timestamp }
+  claim not is_earlier(@end, @start)
+  claim not has_offset_on_one_time(@start, @end)
+
+Interval is Equal
+
+Interval is Shown {
+  fn text(self) -> Text { "{@start}/{@end}" }
+}
+
+pub fn between(start: Timestamp, end: Timestamp) -> Interval fails Problem {
+  claim fails == (has_offset_on_one_time(start, end) or is_earlier(end, start))
+  claim if succeeds { result.start == start and result.end == end }
+
+  // Putting these in order would take a guess at the missing offset.
+  if start.time is not none and end.time is not none and start.is_before(end) is none {
+    fail :offset_on_one_end
+  }
+
+  if starts_before(end, start) { fail :ends_before_start }
+  Interval { start, end }
+}
+
+pub spec fn has_offset_on_one_time(a: Timestamp, b: Timestamp) -> Bool {
+  a.time is not none and b.time is not none and (a.offset is none) != (b.offset is none)
+}
