@@ -5,6 +5,7 @@ pub module
 import ./src/form
 import ./src/fraction
 import ./src/interval
+import ./src/interval_end { read_end }
 import ./src/problem
 import ./src/profile { check_forms, is_permitted }
 import ./src/syntax
@@ -59,14 +60,16 @@ pub fn parse(text: Str, permitted: Profile = unambiguous) -> Timestamp fails Pro
   accept(syntax.read_timestamp(text), permitted)
 }
 
-// Reads two timestamps with a / between them.
+// Reads two timestamps with a / between them. The end may leave out its leading fields and its
+// offset, and then has the start's.
 pub fn parse_interval(text: Str, permitted: Profile = unambiguous) -> Interval fails Problem {
   claim never panics
   claim terminates
 
-  (start_text, end_text) = text.cut('/')
-  end = syntax.read_timestamp(end_text else fail :missing_slash)
-  interval.between(parse(start_text, permitted), accept(end, permitted))
+  (start_text, after_slash) = text.cut('/')
+  end_text = after_slash else fail :missing_slash
+  start = syntax.read_timestamp(start_text)
+  interval.between(accept(start, permitted), accept(read_end(end_text, start), permitted))
 }
 
 // The value comes first, so that a time that doesn't exist isn't blamed on the profile.

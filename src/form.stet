@@ -32,4 +32,6 @@ pub table Form         | description: Str {
   lower_case           | "a t or a z in lower case"
   end_of_day           | "24:00 for the end of a day"
   leap_second          | "a leap second, as in T23:59:60"
+
+  shortened_end        | "an end that borrows from its start, as in 2024-03-05/07"
 }

@@ -43,7 +43,7 @@ pub spec fn is_permitted(written: Written, profile: Profile) -> Bool {
 }
 
 fn has_form(written: Written, form: Form) -> Bool {
-  Written { date, time } = written
+  Written { date, time, borrowed } = written
   match form {
     :calendar_date => date.fields is :year(_) | :month(_, _) | :calendar_day(_, _, _)
     :week_date => date.fields is :week(_, _) | :week_day(_, _, _)
@@ -76,6 +76,8 @@ fn has_form(written: Written, form: Form) -> Bool {
     :lower_case => time?.separator == 't' or time?.offset?.mark == 'z'
     :end_of_day => time is some(written_time) and written_time.is_end_of_day()
     :leap_second => time?.clock.second == 60
+
+    :shortened_end => borrowed is not :nothing
   }
 }
 

@@ -5,7 +5,7 @@ import ./calendar { DateFields, Numeral }
 import ./fraction { Digit, Fraction }
 import ./problem { Problem }
 
-const separators = ascii_set("Tt ")
+pub const separators = ascii_set("Tt ")
 const decimal_marks = ascii_set(".,")
 const offset_marks = ascii_set("Zz+-")
 
@@ -18,7 +18,10 @@ pub table Unit | seconds: Int {
   second       | 1
 }
 
-pub data Written { date: WrittenDate, time: WrittenTime? }
+// What the end of an interval took from its start.
+pub type Borrowed = nothing | date_or_offset
+
+pub data Written { date: WrittenDate, time: WrittenTime?, borrowed: Borrowed = :nothing }
 pub data WrittenDate { fields: DateFields, style: Style }
 
 pub data WrittenTime {
@@ -57,7 +60,7 @@ pub fn read_timestamp(text: [u8]) -> Written fails Problem {
   Written { date, time: read_time(separator, time_text[1..]) }
 }
 
-fn read_date(text: [u8]) -> WrittenDate? {
+pub fn read_date(text: [u8]) -> WrittenDate? {
   year = try numeral(try text.slice(0, 4))
   (fields, style): (DateFields, Style) = match text[4..] {
     [] => (:year(year), :either)
@@ -79,7 +82,7 @@ fn read_date(text: [u8]) -> WrittenDate? {
   WrittenDate { fields, style }
 }
 
-fn read_time(separator: u8, text: [u8]) -> WrittenTime fails Problem {
+pub fn read_time(separator: u8, text: [u8]) -> WrittenTime fails Problem {
   (local_text, offset_text) = split_before(text, offset_marks)
   (clock_text, decimals_text) = split_before(local_text, decimal_marks)
   clock = read_clock(clock_text) else fail :malformed_time
@@ -142,9 +145,9 @@ fn read_offset(text: [u8]) -> WrittenOffset? fails Problem {
 }
 
 // Splits the text just before the first of the marks. If it has none, the second part is empty.
-fn split_before(text: [u8], marks: AsciiSet) -> ([u8], [u8]) {
+pub fn split_before(text: [u8], marks: AsciiSet) -> ([u8], [u8]) {
   at = text.find_in(marks) else text.size
   (text[..at], text[at..])
 }
 
-fn numeral(digits: [u8]) -> Numeral? { Numeral.of(try digits.parse_digits(10)) }
+pub fn numeral(digits: [u8]) -> Numeral? { Numeral.of(try digits.parse_digits(10)) }

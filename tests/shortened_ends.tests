@@ -1,0 +1,81 @@
+import timestamps { parse, parse_interval, unambiguous }
+
+fn end_of(text: Str) -> Text { "{parse_interval(text).end}" }
+
+test end_of {
+  "2024-03-05/07"              => "2024-03-07"
+  "2024-03-05/04-01"           => "2024-04-01"
+  "20240305/07"                => "2024-03-07"
+  "20240305/1231"              => "2024-12-31"
+  "2024-03/06"                 => "2024-06"
+  "2024-W10/W12"               => "2024-W12"
+  "2024-W10-2/5"               => "2024-03-08"
+  "2024-W10-2/W11-1"           => "2024-03-11"
+  "2024W102/W111"              => "2024-03-11"
+  "2024-065/070"               => "2024-03-10"
+  "2024-03-05/2025"            => "2025"
+  "2024-03-05T09:00/07T17:00"  => "2024-03-07T17:00"
+  "2024-03-05T09:00:00/T11:30" => "2024-03-05T11:30"
+  "2024-03-05/T11:30"          => "2024-03-05T11:30"
+}
+
+test "an end borrows the year of the start's week, and not of its day" {
+  expect end_of("2025-W01-1/5") == "2025-01-03"
+  expect end_of("2025-W01-1/W02-1") == "2025-01-06"
+  expect end_of("2020-W53-5/7") == "2021-01-03"
+}
+
+test "an end borrows the day that was written before 24:00" {
+  expect end_of("2024-03-31T24:00/T24:00") == "2024-04-01T00:00"
+  expect parse_interval("2024-03-31T24:00/T02:00") fails :ends_before_start
+}
+
+test "an end has the start's offset unless it gives its own" {
+  expect end_of("2024-03-05T09:00+01:00/T11:30") == "2024-03-05T11:30+01:00"
+  expect end_of("2024-03-05T09:00Z/2024-03-06T11:30") == "2024-03-06T11:30Z"
+  expect end_of("2024-03-05T09:00+01:00/T11:30Z") == "2024-03-05T11:30Z"
+  expect parse_interval("2024-03-05T09:00/T11:30").end.offset is none
+}
+
+test "a shortened end never rolls over into the next day, week, month or year" {
+  text = each(
+    "2024-03-05T22:00/T02:00",
+    "2024-W10-5/1",
+    "2024-03-30/02",
+    "2024-12-30/01-02",
+    "2024-11/02",
+  )
+  expect parse_interval(text) fails :ends_before_start
+}
+
+test "a completed end has to exist" {
+  expect parse_interval("2023-02-27/29") fails :out_of_range(:day)
+  expect parse_interval("2024-W52/W53") fails :out_of_range(:week)
+  expect parse_interval("20240305/2025") fails :out_of_range(:month)
+  expect parse_interval(each("2024-03/T11:30", "2024-03/05T11:30")) fails :time_without_day
+}
+
+test "a shortened date has to be spelled like the start" {
+  text = each(
+    "2024-03-05/7",
+    "2024-03-05/070",
+    "2024-03-05/W11-1",
+    "20240305/04-01",
+    "2024-065/03-07",
+    "2024-W10/12",
+    "2024/25",
+  )
+  expect parse_interval(text) fails :malformed_date
+}
+
+test "a profile can ask for ends that are written in full" {
+  in_full = unambiguous.without([:shortened_end])
+  text = each("2024-03-05/07", "2024-03-05T09/T11", "2024-03-05T09Z/2024-03-05T11")
+  expect parse_interval(text, in_full) fails :not_permitted(:shortened_end)
+  expect parse_interval("2024-03-05T09Z/2024-03-05T11Z", in_full) succeeds
+}
+
+test "an offset that's borrowed counts as given" {
+  expect parse_interval("2024-03-05T09Z/T11", unambiguous.without([:time_without_offset])).end
+    == parse("2024-03-05T11Z")
+}
