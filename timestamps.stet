@@ -25,8 +25,9 @@ pub type Form = form.Form
 pub type Problem = problem.Problem
 pub type Field = problem.Field
 
-// Every form that has just one reading, including the ways in which feeds depart from ISO 8601.
-pub const unambiguous: Profile = Profile.of(Form.all)
+// This has the ways in which feeds depart from ISO 8601. It lacks just one form, since the end of
+// T09:00:00/11:30 is 09:11:30 to the standard, and half past eleven to most people.
+pub const unambiguous: Profile = Profile.of(Form.all).without([:end_without_hour])
 
 // The forms that ISO 8601 has.
 pub const iso_8601: Profile = Profile.of(Form.all)

@@ -17,6 +17,8 @@ pub type DateFields =
 
 pub fn DateFields.is_day(self) -> Bool { self is not (:year(_) | :month(_, _) | :week(_, _)) }
 
+pub fn DateFields.is_year_or_month(self) -> Bool { self is :year(_) | :month(_, _) }
+
 // Returns the day that the fields name, or the first day of the year, month or week that they name.
 pub fn DateFields.first_day(self) -> Date fails Problem {
   claim if succeeds { @names(result) }

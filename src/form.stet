@@ -34,4 +34,5 @@ pub table Form         | description: Str {
   leap_second          | "a leap second, as in T23:59:60"
 
   shortened_end        | "an end that borrows from its start, as in 2024-03-05/07"
+  end_without_hour     | "an end with no T and fewer fields than the start's time, as in T09:00/45"
 }

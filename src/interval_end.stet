@@ -5,20 +5,72 @@
 import ./calendar { DateFields }
 import ./problem { Problem }
 import ./syntax {
-  Written, WrittenDate, WrittenTime, numeral, read_date, read_time, separators, split_before,
+  Clockface, Written, WrittenDate, WrittenTime, numeral, read_clock, read_date, read_time,
+  separators, split_before,
 }
+
+const after_clock = ascii_set(".,Zz+-")
 
 pub fn read_end(text: [u8], start: Written) -> Written fails Problem {
   (date_text, time_text) = split_before(text, separators)
-  separator = time_text.first() else return read_end_date(date_text, start.date)
-
-  day = if date_text.is_empty() {
-    Written { date: start.date, time: none, borrowed: :date_or_offset }
-  } else {
-    read_end_date(date_text, start.date)
+  if time_text.first() is some(separator) {
+    day = if date_text.is_empty() { same_day(start) } else { read_end_date(date_text, start.date) }
+    return with_time(day, read_time(separator, time_text[1..]), start)
   }
 
-  with_time(day, read_time(separator, time_text[1..]), start)
+  if is_bare_time(text, start) { return read_bare_time(text, start) }
+
+  // After T09:00, 2025 and 2025-03 could be meant as 20:25, without and with an offset.
+  end = read_end_date(text, start.date)
+  if start.time is not none and end.date.fields.is_year_or_month() { fail :ambiguous_end }
+  end
+}
+
+// Whether an end that has no T is a time. It goes by the shape of the text and never by its
+// numbers, so that two lines of one feed aren't read in different ways.
+fn is_bare_time(text: [u8], start: Written) -> Bool {
+  if text.has(':') { return true }
+
+  start_time = start.time else return false
+  clock = read_clock(split_before(text, after_clock).0) else return false
+  if clock.style is :either { return true }
+
+  is_start_compact = start.date.style is :compact or start_time.clock.style is :compact
+  is_whole_date = read_date(text) is some(date) and not date.fields.is_year_or_month()
+  is_start_compact and not is_whole_date
+}
+
+fn read_bare_time(text: [u8], start: Written) -> Written fails Problem {
+  time = read_time('T', text)
+  if start.time is some(start_time)
+      and with_leading_fields(time.clock, start_time.clock) is some(clock) {
+    return Written {
+      ..with_time(same_day(start), WrittenTime { ..time, clock }, start),
+      borrowed: :hour,
+    }
+  }
+
+  with_time(same_day(start), time, start)
+}
+
+// In ISO 8601, a clock with fewer fields than the start's has left out the first ones. Returns none
+// if it has at least as many.
+fn with_leading_fields(end: Clockface, start: Clockface) -> Clockface? {
+  match (start.last, end.last) {
+    (:minute, :hour) => Clockface { ..start, minute: end.hour }
+    (:second, :hour) => Clockface { ..start, second: end.hour }
+    (:second, :minute) => Clockface {
+      ..start,
+      minute: end.hour,
+      second: end.minute,
+      style: end.style,
+    }
+    else => none
+  }
+}
+
+fn same_day(start: Written) -> Written {
+  Written { date: start.date, time: none, borrowed: :date_or_offset }
 }
 
 // A shortened date is tried first, since after 20240305, 1231 is December 31 and not a year.

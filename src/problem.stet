@@ -15,6 +15,8 @@ pub type Problem =
   // This is the first of the text's forms that the profile lacks.
   | not_permitted(Form)
   | missing_slash
+  // A year or a month follows a start that has a time.
+  | ambiguous_end
   | offset_on_one_end
   | ends_before_start
 
@@ -28,6 +30,7 @@ Problem is Shown {
       :out_of_range(field) => "the {field.name.replace("_", " ")} is out of range"
       :not_permitted(form) => "the profile doesn't permit {form.description}"
       :missing_slash => "expected a / between the start and the end"
+      :ambiguous_end => "the end could be a time, or a year or a month"
       :offset_on_one_end => "only one of the two times has an offset, so their order is unknown"
       :ends_before_start => "the interval ends before it starts"
     }

@@ -78,6 +78,7 @@ fn has_form(written: Written, form: Form) -> Bool {
     :leap_second => time?.clock.second == 60
 
     :shortened_end => borrowed is not :nothing
+    :end_without_hour => borrowed is :hour
   }
 }
 

@@ -18,8 +18,8 @@ pub table Unit | seconds: Int {
   second       | 1
 }
 
-// What the end of an interval took from its start.
-pub type Borrowed = nothing | date_or_offset
+// What the end of an interval took from its start. One that took the hour took the date too.
+pub type Borrowed = nothing | date_or_offset | hour
 
 pub data Written { date: WrittenDate, time: WrittenTime?, borrowed: Borrowed = :nothing }
 pub data WrittenDate { fields: DateFields, style: Style }
@@ -94,7 +94,7 @@ pub fn read_time(separator: u8, text: [u8]) -> WrittenTime fails Problem {
   }
 }
 
-fn read_clock(text: [u8]) -> Clockface? {
+pub fn read_clock(text: [u8]) -> Clockface? {
   hour = try numeral(try text.slice(0, 2))
   match text[2..] {
     [] => Clockface { hour, last: :hour, style: :either }

@@ -1,4 +1,4 @@
-import timestamps { parse, parse_interval, unambiguous }
+import timestamps { iso_8601, parse, parse_interval, unambiguous }
 
 fn end_of(text: Str) -> Text { "{parse_interval(text).end}" }
 
@@ -78,4 +78,47 @@ test "a profile can ask for ends that are written in full" {
 test "an offset that's borrowed counts as given" {
   expect parse_interval("2024-03-05T09Z/T11", unambiguous.without([:time_without_offset])).end
     == parse("2024-03-05T11Z")
+}
+
+test "an end may be just a time, with no T" {
+  expect end_of("2024-03-05T09:00/11:30") == "2024-03-05T11:30"
+  expect end_of("2024-03-05T09:00+01:00/11:30") == "2024-03-05T11:30+01:00"
+  expect end_of("2024-03-05T09:00Z/11:30:15.5-05:00") == "2024-03-05T11:30:15.5-05:00"
+  expect end_of("2024-03-05T09:00/24:00") == "2024-03-06T00:00"
+  expect end_of("2024-03-05T09/11") == "2024-03-05T11"
+  expect end_of("2024-03-05T09.5/11,25") == "2024-03-05T11:15:00.00"
+  expect end_of("2024-03-05T09-05/11-06") == "2024-03-05T11-06:00"
+  expect end_of("2024-03-05/11:30") == "2024-03-05T11:30"
+  expect end_of("20240305T0900/2025") == "2024-03-05T20:25"
+  expect end_of("2024-03-05T0900/113015") == "2024-03-05T11:30:15"
+  expect parse_interval("2024-03-05T22:00/02:00") fails :ends_before_start
+}
+
+test "a whole date after a time isn't mistaken for a time" {
+  start = each("2024-03-05T09:00", "20240305T0900Z", "20240305T09")
+  end = each("2024-03-06", "20240306", "2024-066", "2024066", "2024-W10-3", "2024-W11")
+  expect parse_interval("{start}/{end}").end == parse(end)
+}
+
+test "an end that could be a time or a year is refused" {
+  expect parse_interval("2024-03-05T09:00Z/{each("2025", "1130", "2024-04")}") fails :ambiguous_end
+}
+
+fn iso_end_of(times: Str) -> Text { "{parse_interval("2024-03-05T{times}", iso_8601).end}" }
+
+test iso_end_of {
+  "09:00/45"       => "2024-03-05T09:45"
+  "09:00Z/45.5"    => "2024-03-05T09:45:30.0Z"
+  "09:10:00/45"    => "2024-03-05T09:10:45"
+  "09:00:00/11:30" => "2024-03-05T09:11:30"
+}
+
+test "an end that leaves out the hour is refused unless the profile asks for it" {
+  text = each(
+    "2024-03-05T09:00/11",
+    "2024-03-05T09:00:00Z/11:30",
+    "20240305T090000/1130",
+    "2024-03-05T09:00/03-14",
+  )
+  expect parse_interval(text) fails :not_permitted(:end_without_hour)
 }
