@@ -29,10 +29,11 @@ pub fn read_end(text: [u8], start: Written) -> Written fails Problem {
 // Whether an end that has no T is a time. It goes by the shape of the text and never by its
 // numbers, so that two lines of one feed aren't read in different ways.
 fn is_bare_time(text: [u8], start: Written) -> Bool {
-  if text.has(':') { return true }
+  (clock_text, _) = split_before(text, after_clock)
+  if clock_text.has(':') { return true }
 
   start_time = start.time else return false
-  clock = read_clock(split_before(text, after_clock).0) else return false
+  clock = read_clock(clock_text) else return false
   if clock.style is :either { return true }
 
   is_start_compact = start.date.style is :compact or start_time.clock.style is :compact

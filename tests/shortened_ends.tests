@@ -122,3 +122,7 @@ test "an end that leaves out the hour is refused unless the profile asks for it"
   )
   expect parse_interval(text) fails :not_permitted(:end_without_hour)
 }
+
+test "the colon of an offset doesn't turn a day into an hour" {
+  expect parse_interval("2024-03-05/07+01:00") fails :malformed_date
+}
