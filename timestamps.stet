@@ -66,6 +66,12 @@ pub fn parse(text: Str, permitted: Profile = unambiguous) -> Timestamp fails Pro
 pub fn parse_interval(text: Str, permitted: Profile = unambiguous) -> Interval fails Problem {
   claim never panics
   claim terminates
+  claim if succeeds {
+    text.cut('/') is (before, some(after))
+      and result.start == parse(before, permitted)
+      and timestamp.means(read_end(after, syntax.read_timestamp(before)), result.end)
+      and is_permitted(read_end(after, syntax.read_timestamp(before)), permitted)
+  }
 
   (start_text, after_slash) = text.cut('/')
   end_text = after_slash else fail :missing_slash
