@@ -1,7 +1,7 @@
 // Decimal fractions of any length. Multiplying one by a whole number never needs more decimal
 // places than it had, so a fraction of an hour or a minute can be turned into seconds exactly.
 
-pub type Digit = Int where 0 <= it <= 9
+pub type Digit = u8 where it <= 9
 internal type SecondsInUnit = Int where 1 <= it <= 3600
 
 // The digits after a decimal point, including any zeros at the end.
@@ -38,12 +38,9 @@ pub fn Fraction.is_less_than(self, other: Fraction) -> Bool {
 pub fn Fraction.millionths(self) -> Int {
   claim 0 <= result < 1_000_000
 
-  100_000 * @digit(0)
-    + 10_000 * @digit(1)
-    + 1000 * @digit(2)
-    + 100 * @digit(3)
-    + 10 * @digit(4)
-    + @digit(5)
+  var millionths = 0
+  for at in 0..6 { millionths = millionths * 10 + @digit(at) }
+  millionths
 }
 
 // A fraction goes on with zeros after the digits that were written.
@@ -62,8 +59,8 @@ internal fn Fraction.in_seconds(self, unit: SecondsInUnit) -> (Int, Fraction) {
     invariant carry * ten_to(places - at) + numerator(digits[at..])
       == numerator(@digits[at..]) * unit
 
-    product = @digits[at] * unit + carry
-    digits[at] = product % 10
+    product = Int(@digits[at]) * unit + carry
+    digits[at] = u8(product % 10)
     carry = product / 10
   }
 

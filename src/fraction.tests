@@ -2,7 +2,7 @@ import big { Nat }
 
 fn seconds(digits: Str, unit: SecondsInUnit) -> Text {
   (whole, rest) =
-    Fraction { digits: digits.bytes.map(digit => Digit(Int(digit) - '0')) }.in_seconds(unit)
+    Fraction { digits: digits.bytes.map(digit => Digit(digit - '0')) }.in_seconds(unit)
   "{whole}.{rest}"
 }
 
@@ -16,9 +16,15 @@ test seconds {
   "00000000000000000000001", 3600 => "0.00000000000000000003600"
 }
 
-fn number(digits: Str) -> Nat { Nat.parse_decimal(digits) else panic("those are digits") }
+fn number(digits: Str) -> Nat {
+  Nat.parse_decimal(digits, max_digits: digits.size) else panic("those are digits")
+}
 
 test "it agrees with multiplying big integers" (fraction: Fraction, unit: SecondsInUnit) {
   (whole, rest) = fraction.in_seconds(unit)
   expect number("{whole}{rest}") == number("0{fraction}").mul(Nat.from_u64(u64(unit)))
+}
+
+test "a long run of zeros keeps its length" {
+  expect seconds("0".repeat(5000), 1) == "0.{"0".repeat(5000)}"
 }

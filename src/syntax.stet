@@ -129,7 +129,8 @@ fn read_decimals(text: [u8]) -> Decimals? fails Problem {
 
   var digits = List<Digit>()
   for byte in text[1..] {
-    digits.push(Digit.of(Int(byte) - '0') else fail :malformed_time)
+    if not byte.is_digit() { fail :malformed_time }
+    digits.push(byte - '0')
   }
 
   Decimals { mark, fraction: Fraction { digits } }
