@@ -11,15 +11,13 @@ import ./src/profile { check_forms, is_permitted }
 import ./src/syntax
 import ./src/timestamp
 
-pub type Digit = fraction.Digit
-
-pub type Second = timestamp.Second
-
 pub type Timestamp = timestamp.Timestamp
 pub type Interval = interval.Interval
 pub type Precision = timestamp.Precision
 pub type TimeOfDay = timestamp.TimeOfDay
+pub type Second = timestamp.Second
 pub type Fraction = fraction.Fraction
+pub type Digit = fraction.Digit
 pub type Profile = profile.Profile
 pub type Form = form.Form
 pub type Problem = problem.Problem
