@@ -67,7 +67,7 @@ An `Interval` has a `start` and an `end`. A refused text fails with a `Problem` 
 
 ## What's proved
 Taking a text apart into its numbers and marks is only tested. From there on, these hold for every input:
-- Calendar, week and day-of-year numbers give the day that they name, and are refused only if there's no such day. A year's nth week is the one with its nth Thursday.
+- Calendar, week and day-of-year numbers give the day that they name, and are refused only if the years 0000 to 9999 have no such day. A year's nth week is the one with its nth Thursday.
 - The time and the offset are exactly those that were written, however long the fraction is.
 - `is_before` gives the true order, to the last digit.
 - No `Interval` ends before it starts, or has two times of which just one has an offset.
@@ -75,7 +75,7 @@ Taking a text apart into its numbers and marks is only tested. From there on, th
 
 These are proved of the text itself:
 - A result of `parse` has an offset exactly when a Z or a sign follows the start of its time, and `moment()` is none without one.
-- `parse` and `parse_interval` always finish, and never panic.
+- `parse` and `parse_interval` always finish, and nothing in the package panics.
 
 ## What's only tested
 - Which texts are well formed, what the three profiles hold, and where a leap second may fall.

@@ -2,6 +2,8 @@
 
 pub module
 
+must not panic
+
 import ./src/form
 import ./src/fraction
 import ./src/interval
@@ -51,7 +53,10 @@ pub fn parse(text: Str, permitted: Profile = unambiguous) -> Timestamp fails Pro
   claim terminates
   claim if succeeds { timestamp.means(syntax.read_timestamp(text), result) }
   claim if succeeds { (result.offset is not none) == gives_offset(text) }
-  claim if succeeds { is_permitted(syntax.read_timestamp(text), permitted) }
+  claim succeeds
+    == (syntax.read_timestamp(text) returns written
+      and timestamp.resolve(written) succeeds
+      and is_permitted(written, permitted))
   claim if succeeds and result.time is not none and result.offset is none {
     permitted.permits(:time_without_offset)
   }

@@ -236,7 +236,10 @@ spec fn is_same_time(written: WrittenTime, clock: TimeOfDay) -> Bool {
 
   scale = ten_to(digits.size)
 
-  clock.fraction.digits.size == digits.size
+  face.hour <= 24
+    and face.minute < 60
+    and (face.second == 60) == (clock.second == 60)
+    and clock.fraction.digits.size == digits.size
     and (clock.hour * 3600 + clock.minute * 60 + clock.second) * scale
         + numerator(clock.fraction.digits)
       == (face.hour % 24 * 3600 + face.minute * 60 + face.second) * scale + numerator(digits) * unit
