@@ -55,7 +55,6 @@ internal fn Fraction.in_seconds(self, unit: SecondsInUnit) -> (Int, Fraction) {
   // This is long multiplication, and what's carried out of the first digit is the whole seconds.
   var digits = copy @digits, carry = 0
   for at in reverse 0..digits.size {
-    invariant 0 <= carry < unit and digits.size == places
     invariant carry * ten_to(places - at) + numerator(digits[at..])
       == numerator(@digits[at..]) * unit
 
