@@ -126,3 +126,47 @@ test "an end that leaves out the hour is refused unless the profile asks for it"
 test "the colon of an offset doesn't turn a day into an hour" {
   expect parse_interval("2024-03-05/07+01:00") fails :malformed_date
 }
+
+test "every kind of end with a time gets the start's offset, or keeps its own" {
+  (start, end, in_full) = each(
+    ("2024-03-05T09:00", "24:00", "2024-03-06T00:00"),
+    ("2024-03-05T09:00", "T24", "2024-03-06T00"),
+    ("2024-03-05T09:00", "06T24:00", "2024-03-07T00:00"),
+    ("2024-03-05T09:00", "04-06 11:30", "2024-04-06T11:30"),
+    ("2024-03-05T09:00", "2024-066t11,5", "2024-03-06T11.5"),
+    ("2024-03-05T09:00", "45.5", "2024-03-05T09:45.5"),
+    ("2024-03-05T09:10:00.5", "45", "2024-03-05T09:10:45"),
+    ("2024-03-05T09:10:00", "11:30", "2024-03-05T09:11:30"),
+    ("2024-03-05T24:00", "00", "2024-03-06T00:00"),
+    ("2025W011T0900", "5T1130", "2025-01-03T11:30"),
+    ("2024-065T09", "070T11", "2024-03-10T11"),
+  )
+  for offset in ["", "Z", "-00:00", "+01:00", "-0330", "+14"] {
+    everything = unambiguous.allowing([:end_without_hour])
+    expect parse_interval("{start}{offset}/{end}", everything).end == parse("{in_full}{offset}")
+
+    with_own = "{start}{offset}/{end}-05"
+    if offset.is_empty() {
+      expect parse_interval(with_own, everything) fails :offset_on_one_end
+    } else {
+      expect parse_interval(with_own, everything).end == parse("{in_full}-05")
+    }
+  }
+}
+
+test "a leap second in the end is placed by the offset that it borrows" {
+  expect end_of("2016-12-31T15:00:00-08/15:59:60") == "2016-12-31T15:59:60-08:00"
+  expect parse_interval("2016-12-31T15:00:00-08/23:59:60") fails :out_of_range(:second)
+}
+
+test "a compact date or a compact clock is enough to make a compact end a time" {
+  start = each("20240305T09", "2024W102T09", "2024065T09", "20240305T09:00", "2024-03-05T0900")
+  expect end_of("{start}/1130") == "2024-03-05T11:30"
+  expect end_of("{start}/113015.5") == "2024-03-05T11:30:15.5"
+  expect end_of("{start}Z/1130-05") == "2024-03-05T11:30-05:00"
+}
+
+test "a compact offset doesn't make a compact end a time" {
+  expect parse_interval("2024-03-05T09+0100/1130") fails :ambiguous_end
+  expect parse_interval("2024-03-05T09+0100/113015") fails :malformed_date
+}
