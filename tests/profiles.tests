@@ -1,4 +1,6 @@
-import timestamps { Form, Profile, iso_8601, unambiguous, parse, rfc_3339 }
+import timestamps { Form, Profile, iso_8601, unambiguous, parse, parse_interval, rfc_3339 }
+
+const everything: Profile = Profile.of(Form.all)
 
 // The forms that the text is refused without. It has to be accepted with only those.
 fn forms(text: Str) -> Text {
@@ -46,6 +48,68 @@ test time_forms {
   "T09:30z"           => "minute_precision z_offset lower_case"
   "T24:00Z"           => "minute_precision z_offset end_of_day"
   "T23:59:60Z"        => "second_precision z_offset leap_second"
+}
+
+// The forms that an interval is refused without, apart from those that its start needs by itself.
+fn end_forms(start: Str, end: Str) -> Text {
+  var needed = List<Form>(), added = List<Form>()
+  for form in Form.all {
+    profile = everything.without([form])
+    _ = parse_interval("{start}/{end}", profile) catch problem {
+      expect problem == :not_permitted(form)
+      needed.push(form)
+      _ = parse(start, profile) catch _ { continue }
+      added.push(form)
+    }
+  }
+
+  expect parse_interval("{start}/{end}", Profile.of(needed)) succeeds
+  added.map(form => form.name).join(" ")
+}
+
+test end_forms {
+  "2024-03-05", "07"                   => "shortened_end"
+  "20240305", "0401"                   => "shortened_end"
+  "2024-03-05T09:00", "11:30"          => "shortened_end"
+  "2024-03-05T09:00", "06 11:30"       => "space_separator shortened_end"
+  "2024-03-05T09:00", " 11:30"         => "space_separator shortened_end"
+  "2024-03-05T09:00", "t11:30"         => "lower_case shortened_end"
+  "2024-03-05T09:00Z", "06 11:30"      => "space_separator shortened_end"
+  "2024-03-05T09:00Z", "11:30z"        => "lower_case shortened_end"
+  "2024-03-05T09:00", "T1130"          => "compact mixed_styles shortened_end"
+  "20240305T0900", "11:30"             => "punctuated mixed_styles shortened_end"
+  "20240305T0900", "06T11:30"          => "punctuated mixed_styles shortened_end"
+  "2024-03-05T09:00", "24:00"          => "end_of_day shortened_end"
+  "2024-03-05T09:00", "11:30,5"        => "minute_fraction decimal_comma shortened_end"
+  "2024-03-05T09:00", "45"             => "shortened_end end_without_hour"
+  "2024-03-05T09:00Z", "45.5"          => "minute_fraction shortened_end end_without_hour"
+  "2024-03-05T09:00:00", "60"          => "leap_second shortened_end end_without_hour"
+  "2024-03-05T09+01:00", "20240306T11" => "compact mixed_styles shortened_end"
+  "2024-03-05T09:00", "20240306T1130"  => "compact"
+}
+
+test "an end that leaves out the hour keeps its own style" {
+  expect end_forms("20240305T090000", "11:30")
+    == "punctuated mixed_styles shortened_end end_without_hour"
+  expect parse_interval("20240305T090000/11:30", iso_8601) fails :not_permitted(:mixed_styles)
+  expect parse_interval("20240305T090000/1130", iso_8601) succeeds
+}
+
+test "an end that's written in full needs the forms that it would need alone" {
+  date = each("2016-12-31", "20161231", "2016-W52-6", "2016W526", "2016-366", "2016366")
+  time = each(
+    "",
+    " 09",
+    "t09.5Z",
+    "T09:30,5z",
+    "T093015.5+0100",
+    "T09:30-01",
+    "T24:00-00:00",
+    "T23:59:60Z",
+  )
+
+  // The start needs only `calendar_date` and `year_precision`.
+  expect end_forms("2016", "{date}{time}") == forms("{date}{time}").replace("calendar_date ", "")
 }
 
 test "a part with one field fits either style" {
