@@ -129,6 +129,18 @@ test "ISO 8601 refuses the ways in which feeds depart from it" {
   expect parse("2024-03-05T09:30-00:00", iso_8601) fails :not_permitted(:negative_zero_offset)
 }
 
+test "ISO 8601 accepts each of its forms" {
+  text = each(
+    "2024",
+    "2024-W10",
+    "2024065",
+    "2024-03-05T09.5-05",
+    "2024-03-05T09:30:15.25",
+    "2016-12-31T23:59:60Z",
+  )
+  expect parse(text, iso_8601) succeeds
+}
+
 test "RFC 3339 accepts its own examples" {
   text = each(
     "1985-04-12T23:20:50.52Z",
@@ -156,6 +168,11 @@ test "RFC 3339 refuses what its grammar doesn't have" {
     "2024-03-05 09:30:00Z",
   )
   expect parse(text, rfc_3339) fails :not_permitted(_)
+}
+
+test "RFC 3339 has no shortened ends" {
+  text = "2024-03-05T09:00:00Z/{each("11:30:00Z", "06T11:30:00Z", "2024-03-06T11:30:00", "45Z")}"
+  expect parse_interval(text, rfc_3339) fails :not_permitted(:shortened_end)
 }
 
 test "a profile can be widened" {
