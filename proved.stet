@@ -1,6 +1,8 @@
 // Laws about the package as a whole.
 
-import ./timestamps { Form, iso_8601, rfc_3339, unambiguous }
+import ./src/fraction { rounding_keeps_order }
+import ./src/timestamp { fraction_digits }
+import ./timestamps { Form, Interval, iso_8601, rfc_3339, unambiguous }
 
 // This names every form, so a new one can't join a ready profile until someone has decided that.
 spec fn is_in_iso_8601(form: Form) -> Bool {
@@ -32,4 +34,14 @@ pub proof fn what_the_ready_profiles_hold(form: Form) {
   claim unambiguous.permits(form) == (form is not :end_without_hour)
   claim iso_8601.permits(form) == is_in_iso_8601(form)
   claim rfc_3339.permits(form) == is_in_rfc_3339(form)
+}
+
+// A caller who subtracts one end's moment from the other's never gets a negative length, despite
+// rounding and leap seconds.
+pub proof fn no_length_is_negative(interval: Interval) {
+  claim if interval.start.moment() is some(start) and interval.end.moment() is some(end) {
+    start <= end
+  }
+
+  rounding_keeps_order(fraction_digits(interval.end), fraction_digits(interval.start))
 }

@@ -37,9 +37,17 @@ pub fn Fraction.is_less_than(self, other: Fraction) -> Bool {
 // The first six digits as a number, which rounds down.
 pub fn Fraction.millionths(self) -> Int {
   claim 0 <= result < 1_000_000
+  claim result == whole_millionths(@digits)
 
   var millionths = 0
-  for at in 0..6 { millionths = millionths * 10 + @digit(at) }
+  for at in 0..6 {
+    invariant millionths * ten_to(digits_from(@digits, at).size)
+        + numerator(digits_from(@digits, at))
+      == numerator(@digits) * ten_to(at - @digits.size)
+
+    millionths = millionths * 10 + @digit(at)
+  }
+
   millionths
 }
 
@@ -80,6 +88,10 @@ pub spec fn ten_to(power: Int) -> Int {
   if power <= 0 { 1 } else { 10 * ten_to(power - 1) }
 }
 
+pub spec fn whole_millionths(digits: [Digit]) -> Int {
+  numerator(digits) * 1_000_000 / ten_to(digits.size)
+}
+
 // Compares two fractions by bringing them to the same denominator.
 pub spec fn is_less(a: [Digit], b: [Digit]) -> Bool {
   numerator(a) * ten_to(b.size) < numerator(b) * ten_to(a.size)
@@ -96,4 +108,27 @@ proof fn first_digits_decide(a: [Digit], b: [Digit]) {
     } else {
       is_less(digits_from(a, 1), digits_from(b, 1))
     }
+}
+
+pub proof fn rounding_keeps_order(a: [Digit], b: [Digit]) {
+  claim if whole_millionths(a) < whole_millionths(b) { is_less(a, b) }
+
+  smaller_quotient(
+    numerator(a) * 1_000_000,
+    ten_to(a.size),
+    numerator(b) * 1_000_000,
+    ten_to(b.size),
+  )
+}
+
+proof fn smaller_quotient(a: Int, a_divisor: Int, b: Int, b_divisor: Int) {
+  require a >= 0, b >= 0, a_divisor > 0, b_divisor > 0
+  claim if a / a_divisor < b / b_divisor { a * b_divisor < b * a_divisor }
+
+  quotient = b / b_divisor
+  if a / a_divisor < quotient {
+    prove a < quotient * a_divisor
+    prove quotient * b_divisor <= b
+    prove a * b_divisor < quotient * a_divisor * b_divisor
+  }
 }

@@ -2,7 +2,7 @@
 
 import time { Date, Offset }
 import ./calendar { DateFields }
-import ./fraction { Fraction, is_less, numerator, ten_to }
+import ./fraction { Fraction, is_less, numerator, ten_to, whole_millionths }
 import ./problem { Problem }
 import ./syntax { Written, WrittenOffset, WrittenTime }
 
@@ -36,18 +36,27 @@ Timestamp is Equal
 
 // The number of digits in the fraction of the smallest unit, such as 2 for both T09.25 and
 // T09:15:00.00.
-pub fn Timestamp.decimal_places(self) -> Int { @time?.fraction.digits.size else 0 }
+pub fn Timestamp.decimal_places(self) -> Int {
+  claim result == fraction_digits(self).size
+
+  @time?.fraction.digits.size else 0
+}
 
 // The instant at which this starts, or none if it has no offset. A Moment counts microseconds and
 // has no leap seconds, so this is the latest Moment that isn't after the timestamp.
 pub fn Timestamp.moment(self) -> Moment? {
   claim (result is none) == (@offset is none)
+  claim if result is some(moment) and @offset is some(offset) {
+    moment.micros() == micros_since_1970(self, offset)
+  }
 
   @moment_assuming(try @offset)
 }
 
 // The same as `moment`, but if the text gave no offset, this many minutes are used for it.
 pub fn Timestamp.moment_assuming(self, offset: Offset) -> Moment {
+  claim result.micros() == micros_since_1970(self, @offset else offset)
+
   minute = @local_minute() - (@offset else offset)
   micros = if @second() == 60 {
     59_999_999
@@ -203,8 +212,10 @@ table date_precision(fields: DateFields) -> Precision {
   :calendar_day(_, _, _) or :week_day(_, _, _) or :ordinal_day(_, _) => :day
 }
 
-// Whether the timestamp has the day, the time and the offset that were written.
+// Whether the timestamp has the day, the time, the offset and the precision that were written.
 pub spec fn means(written: Written, stamp: Timestamp) -> Bool {
+  if not is_smallest_unit(written, stamp.precision) { return false }
+
   written_time = written.time
     else return written.date.fields.names(stamp.date)
       and stamp.time is none
@@ -222,6 +233,23 @@ pub spec fn means(written: Written, stamp: Timestamp) -> Bool {
   is_on_day
     and is_same_time(written_time, clock)
     and is_same_offset(written_time.offset, stamp.offset)
+}
+
+spec fn is_smallest_unit(written: Written, precision: Precision) -> Bool {
+  fields = written.date.fields
+  match precision {
+    :year => fields is :year(_) and written.time is none
+    :month => fields is :month(_, _) and written.time is none
+    :week => fields is :week(_, _) and written.time is none
+    :day => gives_day(fields) and written.time is none
+    :hour => gives_day(fields) and written.time?.clock.last == :hour
+    :minute => gives_day(fields) and written.time?.clock.last == :minute
+    :second => gives_day(fields) and written.time?.clock.last == :second
+  }
+}
+
+spec fn gives_day(fields: DateFields) -> Bool {
+  fields is :calendar_day(_, _, _) | :week_day(_, _, _) | :ordinal_day(_, _)
 }
 
 // Both sides are in seconds since midnight, multiplied by 10 for each decimal place.
@@ -280,11 +308,20 @@ pub spec fn is_earlier(a: Timestamp, b: Timestamp) -> Bool {
 
 // Numbers the seconds in order, with 61 to each minute so that there's room for a leap second.
 spec fn second_number(stamp: Timestamp, offset: Int) -> Int {
-  hours = time.epoch_day(stamp.date) * 24 + (stamp.time?.hour else 0)
-  minutes = hours * 60 + (stamp.time?.minute else 0) - offset
-  minutes * 61 + (stamp.time?.second else 0)
+  minutes_since_1970(stamp, offset) * 61 + (stamp.time?.second else 0)
 }
 
-spec fn fraction_digits(stamp: Timestamp) -> [fraction.Digit] {
+spec fn minutes_since_1970(stamp: Timestamp, offset: Int) -> Int {
+  hours = time.epoch_day(stamp.date) * 24 + (stamp.time?.hour else 0)
+  hours * 60 + (stamp.time?.minute else 0) - offset
+}
+
+// This rounds down, and all of a leap second counts as the last microsecond of its minute.
+spec fn micros_since_1970(stamp: Timestamp, offset: Int) -> Int {
+  into_minute = (stamp.time?.second else 0) * 1_000_000 + whole_millionths(fraction_digits(stamp))
+  minutes_since_1970(stamp, offset) * 60_000_000 + min(into_minute, 59_999_999)
+}
+
+pub spec fn fraction_digits(stamp: Timestamp) -> [fraction.Digit] {
   if stamp.time is some(clock) { clock.fraction.digits } else { [] }
 }
