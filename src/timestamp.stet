@@ -139,7 +139,7 @@ fn offset_text(offset: Offset?) -> Text {
 
 pub fn resolve(written: Written) -> Timestamp fails Problem {
   claim if succeeds { means(written, result) }
-  claim if written.date.fields.first_day() succeeds and has_ordinary_time(written) { succeeds }
+  claim succeeds == is_real(written)
 
   day = written.date.fields.first_day()
   precision = precision_of(written)
@@ -255,7 +255,7 @@ spec fn gives_day(fields: DateFields) -> Bool {
 // Both sides are in seconds since midnight, multiplied by 10 for each decimal place.
 spec fn is_same_time(written: WrittenTime, clock: TimeOfDay) -> Bool {
   face = written.clock
-  digits = if written.decimals is some(decimals) { decimals.fraction.digits } else { [] }
+  digits = written_digits(written)
   unit = match face.last {
     :hour => 3600
     :minute => 60
@@ -273,26 +273,53 @@ spec fn is_same_time(written: WrittenTime, clock: TimeOfDay) -> Bool {
       == (face.hour % 24 * 3600 + face.minute * 60 + face.second) * scale + numerator(digits) * unit
 }
 
-spec fn is_same_offset(written: WrittenOffset?, minutes: Offset?) -> Bool {
-  offset = written else return minutes is none
-  ahead = minutes else return false
-  size = offset.size else return ahead == 0
-  ahead == (size.hour * 60 + size.minute) * if offset.mark == '-' { -1 } else { 1 }
+spec fn written_digits(written: WrittenTime) -> [fraction.Digit] {
+  if written.decimals is some(decimals) { decimals.fraction.digits } else { [] }
 }
 
-// Whether any time that's given is on a day, and in range without being 24:00 or a leap second.
-spec fn has_ordinary_time(written: Written) -> Bool {
+spec fn is_same_offset(written: WrittenOffset?, minutes: Offset?) -> Bool {
+  offset = written else return minutes is none
+  minutes is some(ahead) and ahead == minutes_ahead(offset)
+}
+
+spec fn minutes_ahead(offset: WrittenOffset) -> Int {
+  size = offset.size else return 0
+  (size.hour * 60 + size.minute) * if offset.mark == '-' { -1 } else { 1 }
+}
+
+// Whether there's such a day, and such a time on it.
+pub spec fn is_real(written: Written) -> Bool {
+  any day: Date {
+    written.date.fields.names(day) and has_real_time(written, day)
+  }
+}
+
+spec fn has_real_time(written: Written, day: Date) -> Bool {
   written_time = written.time else return true
   face = written_time.clock
-  written.date.fields is :calendar_day(_, _, _) | :week_day(_, _, _) | :ordinal_day(_, _)
-    and face.hour < 24
+  if not gives_day(written.date.fields) { return false }
+  if written_time.offset?.size is some(size) and (size.hour >= 24 or size.minute >= 60) {
+    return false
+  }
+
+  if face.hour == 24 {
+    return face.minute == 0
+      and face.second == 0
+      and (every digit in written_digits(written_time) { digit == 0 })
+      and day != Date { year: 9999, month: 12, day: 31 }
+  }
+
+  face.hour < 24
     and face.minute < 60
-    and face.second < 60
-    and if written_time.offset?.size is some(size) {
-      size.hour < 24 and size.minute < 60
-    } else {
-      true
-    }
+    and (face.second < 60 or (face.second == 60 and may_end_month(written_time, day)))
+}
+
+// Whether this minute could be the last of a month in universal time.
+spec fn may_end_month(written: WrittenTime, day: Date) -> Bool {
+  offset = written.offset else return true
+  hours = (day.day - 1) * 24 + written.clock.hour
+  minutes_into_month = hours * 60 + written.clock.minute + 1 - minutes_ahead(offset)
+  minutes_into_month == 0 or minutes_into_month == time.days_in_month(day.year, day.month) * 24 * 60
 }
 
 // Whether a starts before b. Offsets count only if both have one.
