@@ -4,6 +4,7 @@
 import ./calendar { DateFields, Numeral }
 import ./fraction { Digit, Fraction }
 import ./problem { Problem }
+import ./spelling { spells_date }
 
 pub const separators = ascii_set("Tt ")
 const decimal_marks = ascii_set(".,")
@@ -61,6 +62,11 @@ pub fn read_timestamp(text: [u8]) -> Written fails Problem {
 }
 
 pub fn read_date(text: [u8]) -> WrittenDate? {
+  claim if result is some(date) { spells_date(text, date) }
+  claim every date: WrittenDate {
+    if spells_date(text, date) { result == date }
+  }
+
   year = try numeral(try text.slice(0, 4))
   (fields, style): (DateFields, Style) = match text[4..] {
     [] => (:year(year), :either)
