@@ -4,7 +4,7 @@
 import ./calendar { DateFields, Numeral }
 import ./fraction { Digit, Fraction }
 import ./problem { Problem }
-import ./spelling { spells_date }
+import ./spelling { spells, spells_clock, spells_date, spells_decimals, spells_offset, spells_time }
 
 pub const separators = ascii_set("Tt ")
 const decimal_marks = ascii_set(".,")
@@ -55,6 +55,11 @@ pub fn WrittenTime.is_end_of_day(self) -> Bool {
 }
 
 pub fn read_timestamp(text: [u8]) -> Written fails Problem {
+  claim if succeeds { spells(text, result) }
+  claim every written: Written {
+    if spells(text, written) { succeeds and result == written }
+  }
+
   (date_text, time_text) = split_before(text, separators)
   date = read_date(date_text) else fail :malformed_date
   separator = time_text.first() else return Written { date, time: none }
@@ -89,6 +94,15 @@ pub fn read_date(text: [u8]) -> WrittenDate? {
 }
 
 pub fn read_time(separator: u8, text: [u8]) -> WrittenTime fails Problem {
+  claim if succeeds { spells_time(text, result) and result.separator == separator }
+  claim if succeeds {
+    (result.offset is none) == every byte in text { not offset_marks.has(byte) }
+  }
+
+  claim every time: WrittenTime {
+    if spells_time(text, time) and time.separator == separator { succeeds and result == time }
+  }
+
   (local_text, offset_text) = split_before(text, offset_marks)
   (clock_text, decimals_text) = split_before(local_text, decimal_marks)
   clock = read_clock(clock_text) else fail :malformed_time
@@ -101,6 +115,11 @@ pub fn read_time(separator: u8, text: [u8]) -> WrittenTime fails Problem {
 }
 
 pub fn read_clock(text: [u8]) -> Clockface? {
+  claim if result is some(clock) { spells_clock(text, clock) }
+  claim every clock: Clockface {
+    if spells_clock(text, clock) { result == clock }
+  }
+
   hour = try numeral(try text.slice(0, 2))
   match text[2..] {
     [] => Clockface { hour, last: :hour, style: :either }
@@ -130,6 +149,12 @@ pub fn read_clock(text: [u8]) -> Clockface? {
 }
 
 fn read_decimals(text: [u8]) -> Decimals? fails Problem {
+  proved require text is [] | ['.' | ',', ..]
+  claim if succeeds { spells_decimals(text, result) }
+  claim every decimals: Decimals {
+    if spells_decimals(text, decimals) { succeeds and result == decimals }
+  }
+
   mark = try text.first()
   if text.size == 1 { fail :malformed_time }
 
@@ -143,6 +168,11 @@ fn read_decimals(text: [u8]) -> Decimals? fails Problem {
 }
 
 fn read_offset(text: [u8]) -> WrittenOffset? fails Problem {
+  claim if succeeds { spells_offset(text, result) }
+  claim every offset: WrittenOffset {
+    if spells_offset(text, offset) { succeeds and result == offset }
+  }
+
   mark = try text.first()
   if text is ['Z' | 'z'] { return WrittenOffset { mark, size: none } }
 
