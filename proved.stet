@@ -1,8 +1,12 @@
 // Laws about the package as a whole.
 
+import time { Date }
+import ./src/calendar { DateFields }
 import ./src/fraction { rounding_keeps_order }
-import ./src/timestamp { fraction_digits }
-import ./timestamps { Form, Interval, iso_8601, rfc_3339, unambiguous }
+import ./src/spelling { four_digits, last_digit, punctuation, spells, three_digits, two_digits }
+import ./src/syntax { Style, Written, WrittenDate }
+import ./src/timestamp { fraction_digits, gives_day }
+import ./timestamps { Form, Interval, Profile, iso_8601, parse, rfc_3339, unambiguous }
 
 // This names every form, so a new one can't join a ready profile until someone has decided that.
 spec fn is_in_iso_8601(form: Form) -> Bool {
@@ -44,4 +48,64 @@ pub proof fn no_length_is_negative(interval: Interval) {
   }
 
   rounding_keeps_order(fraction_digits(interval.end), fraction_digits(interval.start))
+}
+
+// Each of a day's six spellings is accepted, and gives that day. Its week and its day of the year
+// come from std here, and not from this package's calendar.
+pub proof fn every_spelling_gives_the_day(text: Str, date: Date, style: Style) {
+  require style is :compact | :punctuated
+
+  spec hyphen = punctuation('-', style)
+  spec year = four_digits(date.year)
+  spec week_year = date.iso_week().0
+  spec week = date.iso_week().1
+  spec by_month = year + hyphen + two_digits(date.month) + hyphen + two_digits(date.day)
+  spec by_day = year + hyphen + three_digits(date.day_of_year())
+  spec by_week = four_digits(week_year)
+    + hyphen
+    + ['W']
+    + two_digits(week)
+    + hyphen
+    + [last_digit(date.weekday())]
+
+  claim if text == by_month { parse(text).date == date }
+  claim if text == by_day { parse(text).date == date }
+
+  // The first two days of the year 0 are in a week of the year before it, which can't be written.
+  claim if text == by_week and week_year >= 0 { parse(text).date == date }
+
+  day_is_read(text, date, :calendar_day(date.year, date.month, date.day), style)
+  day_is_read(text, date, :ordinal_day(date.year, date.day_of_year()), style)
+  if week_year >= 0 {
+    std_has_the_same_weeks(date)
+    day_is_read(text, date, :week_day(week_year, week, date.weekday()), style)
+  }
+}
+
+proof fn day_is_read(text: Str, date: Date, fields: DateFields, style: Style) {
+  spec written = Written { date: WrittenDate { fields, style }, time: none }
+  claim if spells(text, written) and fields.names(date) { parse(text).date == date }
+}
+
+proof fn std_has_the_same_weeks(date: Date) {
+  spec year = date.iso_week().0
+  spec week = date.iso_week().1
+  claim year <= 9999 and 1 <= week <= 53
+  claim if year >= 0 { DateFields.week_day(year, week, date.weekday()).names(date) }
+}
+
+// With a time after them too, two spellings of one day give equal timestamps.
+pub proof fn the_spelling_of_a_day_changes_nothing(
+  texts: (Str, Str),
+  a: Written,
+  b: Written,
+  day: Date,
+  permitted: Profile,
+) {
+  require spells(texts.0, a), spells(texts.1, b), a.time == b.time
+  require gives_day(a.date.fields), a.date.fields.names(day)
+  require gives_day(b.date.fields), b.date.fields.names(day)
+  claim if parse(texts.0, permitted) returns first and parse(texts.1, permitted) returns second {
+    first == second
+  }
 }

@@ -10,7 +10,8 @@ import ./src/interval
 import ./src/interval_end { read_end }
 import ./src/problem
 import ./src/profile { check_forms, is_permitted }
-import ./src/syntax
+import ./src/spelling { spells }
+import ./src/syntax { Written }
 import ./src/timestamp
 
 pub type Timestamp = timestamp.Timestamp
@@ -51,12 +52,13 @@ pub const rfc_3339: Profile = Profile.of([
 pub fn parse(text: Str, permitted: Profile = unambiguous) -> Timestamp fails Problem {
   claim never panics
   claim terminates
-  claim if succeeds { timestamp.means(syntax.read_timestamp(text), result) }
-  claim if succeeds { (result.offset is not none) == gives_offset(text) }
   claim succeeds
-    == (syntax.read_timestamp(text) returns written
-      and timestamp.resolve(written) succeeds
-      and is_permitted(written, permitted))
+    == any written: Written { spells(text, written) and is_acceptable(written, permitted) }
+  claim every written: Written {
+    if succeeds and spells(text, written) { timestamp.means(written, result) }
+  }
+
+  claim if succeeds { (result.offset is not none) == gives_offset(text) }
   claim if succeeds and result.time is not none and result.offset is none {
     permitted.permits(:time_without_offset)
   }
@@ -83,10 +85,14 @@ pub fn parse_interval(text: Str, permitted: Profile = unambiguous) -> Interval f
 }
 
 // The value comes first, so that a time that doesn't exist isn't blamed on the profile.
-fn accept(written: syntax.Written, permitted: Profile) -> Timestamp fails Problem {
+fn accept(written: Written, permitted: Profile) -> Timestamp fails Problem {
   stamp = timestamp.resolve(written)
   check_forms(written, permitted)
   stamp
+}
+
+spec fn is_acceptable(written: Written, permitted: Profile) -> Bool {
+  timestamp.is_real(written) and is_permitted(written, permitted)
 }
 
 // Whether a Z or a sign comes anywhere after the mark that starts the time.

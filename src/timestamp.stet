@@ -248,7 +248,7 @@ spec fn is_smallest_unit(written: Written, precision: Precision) -> Bool {
   }
 }
 
-spec fn gives_day(fields: DateFields) -> Bool {
+pub spec fn gives_day(fields: DateFields) -> Bool {
   fields is :calendar_day(_, _, _) | :week_day(_, _, _) | :ordinal_day(_, _)
 }
 
