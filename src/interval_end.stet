@@ -3,7 +3,11 @@
 // starts.
 
 import ./calendar { DateFields }
+import ./end_spelling {
+  is_date_alone, is_shortened_date, is_time_without_t, is_whole_date, spells_end,
+}
 import ./problem { Problem }
+import ./spelling { is_date_writable }
 import ./syntax {
   Clockface, Written, WrittenDate, WrittenTime, numeral, read_clock, read_date, read_time,
   separators, split_before,
@@ -12,6 +16,12 @@ import ./syntax {
 const after_clock = ascii_set(".,Zz+-")
 
 pub fn read_end(text: [u8], start: Written) -> Written fails Problem {
+  proved require is_date_writable(start.date)
+  claim if succeeds { spells_end(text, start, result) }
+  claim every end: Written {
+    if spells_end(text, start, end) { succeeds and result == end }
+  }
+
   (date_text, time_text) = split_before(text, separators)
   if time_text.first() is some(separator) {
     day = if date_text.is_empty() { same_day(start) } else { read_end_date(date_text, start.date) }
@@ -29,6 +39,14 @@ pub fn read_end(text: [u8], start: Written) -> Written fails Problem {
 // Whether an end that has no T is a time. It goes by the shape of the text and never by its
 // numbers, so that two lines of one feed aren't read in different ways.
 fn is_bare_time(text: [u8], start: Written) -> Bool {
+  claim every time: WrittenTime {
+    if is_time_without_t(text, start, time) { result }
+  }
+
+  claim every end: Written {
+    if is_date_alone(text, start, end) { not result }
+  }
+
   (clock_text, _) = split_before(text, after_clock)
   if clock_text.has(':') { return true }
 
@@ -76,6 +94,11 @@ fn same_day(start: Written) -> Written {
 
 // A shortened date is tried first, since after 20240305, 1231 is December 31 and not a year.
 fn read_end_date(text: [u8], start: WrittenDate) -> Written fails Problem {
+  proved require is_date_writable(start)
+  claim every date: WrittenDate {
+    if is_whole_date(text, start, date) { succeeds and result == Written { date, time: none } }
+  }
+
   if read_shortened_date(text, start) is some(fields) {
     return Written { date: WrittenDate { ..start, fields }, time: none, borrowed: :date_or_offset }
   }
@@ -85,6 +108,15 @@ fn read_end_date(text: [u8], start: WrittenDate) -> Written fails Problem {
 
 // Reads a date that's spelled like the start's, without one or more of its leading fields.
 fn read_shortened_date(text: [u8], start: WrittenDate) -> DateFields? {
+  proved require is_date_writable(start)
+  claim if result is some(fields) {
+    is_shortened_date(text, start, WrittenDate { ..start, fields })
+  }
+
+  claim every end: WrittenDate {
+    if is_shortened_date(text, start, end) { result == end.fields }
+  }
+
   match (start.fields, start.style, text) {
     (:month(year, _), _, [a, b]) => :month(year, try numeral([a, b]))
     (:calendar_day(year, month, _), _, [a, b]) => :calendar_day(year, month, try numeral([a, b]))
