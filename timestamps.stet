@@ -4,6 +4,7 @@ pub module
 
 must not panic
 
+import ./src/end_spelling { spells_interval }
 import ./src/form
 import ./src/fraction
 import ./src/interval
@@ -72,10 +73,30 @@ pub fn parse_interval(text: Str, permitted: Profile = unambiguous) -> Interval f
   claim never panics
   claim terminates
   claim if succeeds {
-    text.cut('/') is (before, some(after))
-      and result.start == parse(before, permitted)
-      and timestamp.means(read_end(after, syntax.read_timestamp(before)), result.end)
-      and is_permitted(read_end(after, syntax.read_timestamp(before)), permitted)
+    any start: Written {
+      any end: Written { spells_interval(text, start, end) }
+    }
+  }
+
+  claim if succeeds { result.start == parse(text.cut('/').0, permitted) }
+  claim every start: Written {
+    every end: Written {
+      if succeeds and spells_interval(text, start, end) {
+        timestamp.means(start, result.start) and timestamp.means(end, result.end)
+      }
+    }
+  }
+
+  // A well-formed text is refused only for one of these reasons.
+  claim every start: Written {
+    every end: Written {
+      if spells_interval(text, start, end) {
+        succeeds
+          == (is_acceptable(start, permitted)
+            and is_acceptable(end, permitted)
+            and are_in_order(timestamp.resolve(start), timestamp.resolve(end)))
+      }
+    }
   }
 
   (start_text, after_slash) = text.cut('/')
@@ -93,6 +114,10 @@ fn accept(written: Written, permitted: Profile) -> Timestamp fails Problem {
 
 spec fn is_acceptable(written: Written, permitted: Profile) -> Bool {
   timestamp.is_real(written) and is_permitted(written, permitted)
+}
+
+spec fn are_in_order(start: Timestamp, end: Timestamp) -> Bool {
+  not interval.has_offset_on_one_time(start, end) and not timestamp.is_earlier(end, start)
 }
 
 // Whether a Z or a sign comes anywhere after the mark that starts the time.

@@ -2,9 +2,14 @@
 // end, and says which parts of it a text may leave out: only those that equal the start's.
 
 import ./spelling {
-  is_date_writable, last_digit, punctuation, spells_date, spells_time, three_digits, two_digits,
+  is_date_writable, last_digit, punctuation, spells, spells_date, spells_time, three_digits,
+  two_digits,
 }
 import ./syntax { Clockface, Written, WrittenDate, WrittenTime }
+
+pub spec fn spells_interval(text: [u8], start: Written, end: Written) -> Bool {
+  text.cut('/') is (before, some(after)) and spells(before, start) and spells_end(after, start, end)
+}
 
 // Whether the text, after this start and a /, stands for this end.
 pub spec fn spells_end(text: [u8], start: Written, end: Written) -> Bool {
