@@ -1,12 +1,20 @@
 // Laws about the package as a whole.
 
+part proofs/marks
+
 import time { Date }
 import ./src/calendar { DateFields }
+import ./src/end_spelling { spells_end }
 import ./src/fraction { rounding_keeps_order }
-import ./src/spelling { four_digits, last_digit, punctuation, spells, three_digits, two_digits }
-import ./src/syntax { Style, Written, WrittenDate }
+import ./src/profile { is_permitted }
+import ./src/spelling {
+  four_digits, last_digit, punctuation, spells, spells_time, three_digits, two_digits,
+}
+import ./src/syntax { Style, Written, WrittenDate, WrittenTime }
 import ./src/timestamp { fraction_digits, gives_day }
-import ./timestamps { Form, Interval, Profile, iso_8601, parse, rfc_3339, unambiguous }
+import ./timestamps {
+  Form, Interval, Profile, Timestamp, iso_8601, parse, parse_interval, rfc_3339, unambiguous,
+}
 
 // This names every form, so a new one can't join a ready profile until someone has decided that.
 spec fn is_in_iso_8601(form: Form) -> Bool {
@@ -108,4 +116,96 @@ pub proof fn the_spelling_of_a_day_changes_nothing(
   claim if parse(texts.0, permitted) returns first and parse(texts.1, permitted) returns second {
     first == second
   }
+}
+
+// The laws from here on look only at a text's bytes and at the result. So they don't share a
+// mistake in the grammar, or in how forms are found.
+
+// An end with no Z and no sign has the start's offset if it has a time, and otherwise has none.
+pub proof fn no_offset_is_made_up(text: Str, permitted: Profile) {
+  claim if parse_interval(text, permitted) returns interval
+      and text.cut('/').1 is some(end_text)
+      and (every byte in end_text { byte is not ('Z' | 'z' | '+' | '-') }) {
+    interval.end.offset == if interval.end.time is none { none } else { interval.start.offset }
+  }
+}
+
+// An end that's a timestamp by itself keeps all that it gives. A year or a month is left out, since
+// after 20240305T09, 1130 is a time, and 1130-05 is a time with an offset.
+pub proof fn a_whole_end_is_kept(text: Str, end_text: Str, permitted: Profile) {
+  require text.cut('/').1 is some(after) and after == end_text
+  claim if parse_interval(text, permitted) returns interval
+      and parse(end_text) returns alone
+      and alone.precision is not (:year | :month) {
+    interval.end.date == alone.date
+      and interval.end.time == alone.time
+      and interval.end.precision == alone.precision
+      and (alone.offset is none or interval.end.offset == alone.offset)
+  }
+}
+
+pub proof fn no_value_slips_past_a_profile(text: Str, permitted: Profile) {
+  claim if parse(text, permitted) returns stamp { is_value_permitted(stamp, permitted) }
+  claim if parse_interval(text, permitted) returns interval {
+    is_value_permitted(interval.start, permitted) and is_value_permitted(interval.end, permitted)
+  }
+}
+
+pub proof fn no_mark_slips_past_a_profile(text: Str, permitted: Profile) {
+  claim if parse(text, permitted) succeeds { are_bytes_permitted(text, permitted) }
+  claim if parse_interval(text, permitted) succeeds { are_bytes_permitted(text, permitted) }
+
+  if text.cut('/') is (before, some(after)) {
+    prove every start: Written {
+      every end: Written {
+        if spells_end(after, start, end) and is_permitted(end, permitted) {
+          are_bytes_permitted(after, permitted)
+        }
+      }
+    } by {
+      bytes_of_end(after, start, end, permitted)
+    }
+
+    prove every start: Written {
+      if spells(before, start) and is_permitted(start, permitted) {
+        are_bytes_permitted(before, permitted)
+      }
+    }
+  }
+}
+
+spec fn are_bytes_permitted(text: [u8], profile: Profile) -> Bool {
+  every byte in text { is_byte_permitted(byte, profile) }
+}
+
+spec fn is_byte_permitted(byte: u8, profile: Profile) -> Bool {
+  match byte {
+    'W' => profile.permits(:week_date)
+    ':' => profile.permits(:punctuated)
+    ' ' => profile.permits(:space_separator)
+    ',' => profile.permits(:decimal_comma)
+    '+' => profile.permits(:numeric_offset)
+    'Z' => profile.permits(:z_offset)
+    't' | 'z' => profile.permits(:lower_case)
+    else => true
+  }
+}
+
+spec fn is_value_permitted(stamp: Timestamp, profile: Profile) -> Bool {
+  is_whole = fraction_digits(stamp).is_empty()
+  is_precision_permitted = match stamp.precision {
+    :year => profile.permits(:year_precision)
+    :month => profile.permits(:month_precision)
+    :week => profile.permits(:week_precision)
+    :day => profile.permits(:day_precision)
+    :hour => profile.permits(:hour_precision) and (is_whole or profile.permits(:hour_fraction))
+    :minute =>
+      profile.permits(:minute_precision) and (is_whole or profile.permits(:minute_fraction))
+    :second =>
+      profile.permits(:second_precision) and (is_whole or profile.permits(:second_fraction))
+  }
+
+  is_precision_permitted
+    and (stamp.time?.second != 60 or profile.permits(:leap_second))
+    and (stamp.time is none or stamp.offset is not none or profile.permits(:time_without_offset))
 }

@@ -1,0 +1,40 @@
+// Shows that each mark in an interval's end belongs to one of the forms that are found in it.
+
+part of proved
+
+proof fn bytes_of_end(text: [u8], start: Written, end: Written, permitted: Profile) {
+  require spells_end(text, start, end), is_permitted(end, permitted)
+  claim are_bytes_permitted(text, permitted)
+
+  if end.time is some(time) {
+    separator_at = text.find_where(byte => byte is 'T' | 't' | ' ')
+    time_text = if separator_at is some(at) { text[at + 1..] } else { text }
+
+    prove every given: WrittenTime {
+      if spells_time(time_text, given) { has_only_marks_of(time_text, given) }
+    } by {
+      bytes_of_time(time_text, given)
+    }
+
+    prove has_only_marks_of(time_text, time)
+    prove are_bytes_permitted(time_text, permitted)
+    if separator_at is some(at) {
+      prove are_bytes_permitted(text[..at], permitted)
+      prove is_byte_permitted(text[at], permitted)
+    }
+  }
+}
+
+proof fn bytes_of_time(text: [u8], time: WrittenTime) {
+  claim if spells_time(text, time) { has_only_marks_of(text, time) }
+}
+
+spec fn has_only_marks_of(text: [u8], time: WrittenTime) -> Bool {
+  has_colon = time.clock.style is :punctuated or time.offset?.size?.style == :punctuated
+  every byte in text {
+    byte.is_digit()
+      or (byte == ':' and has_colon)
+      or time.decimals?.mark == byte
+      or time.offset?.mark == byte
+  }
+}
