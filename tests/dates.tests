@@ -79,3 +79,12 @@ test "the spellings agree around every kind of new year" {
     }
   }
 }
+
+test "a year, a month or a week prints as it was written, even if it starts in the year before" {
+  for year in 0..=400 {
+    for rest in ["", "-01", "-12", "-W01", "-W52"] {
+      text = "{year.zero_pad(4)}{rest}"
+      expect "{parse(text)}" == text
+    }
+  }
+}

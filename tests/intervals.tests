@@ -60,3 +60,10 @@ test "an interval has exactly two ends" {
     each("/", "2024-03-05/", "/2024-03-05", "2024/2025/2026", "2024-03-05/P1D")
   ) fails :malformed_date
 }
+
+test "a million of any one mark is refused promptly, wherever it is" {
+  run = each("0", "-", ":", "T", " ", "W", "Z", "+", ".", "/", "é").repeat(1_000_000)
+  for text in ["{run}/2024", "2024-03-05T{run}/11", "20240305T09/{run}", "20240305T09Z/11+{run}"] {
+    expect parse_interval(text) fails _
+  }
+}
