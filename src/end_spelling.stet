@@ -27,6 +27,7 @@ spec fn has_time(text: [u8], start: Written, end: Written, given: WrittenTime) -
   if text.find_where(byte => byte is 'T' | 't' | ' ') is some(at) {
     text[at] == given.separator
       and spells_time(text[at + 1..], given)
+      and (text[0] != ' ' or looks_like_time(given.clock, start))
       and is_date_before_time(text[..at], start, end, given.offset != end.time?.offset)
   } else {
     is_time_alone(text, start, end, given)
@@ -133,9 +134,13 @@ spec fn is_last_two_fields(
     and is_time_without_t(text, start, WrittenTime { ..given, clock: rest })
 }
 
-// A colon is enough to show that this is a time. Digits alone need a start that has a time too.
 pub spec fn is_time_without_t(text: [u8], start: Written, given: WrittenTime) -> Bool {
-  spells_time(text, given) and given.separator == 'T' and match given.clock.style {
+  spells_time(text, given) and given.separator == 'T' and looks_like_time(given.clock, start)
+}
+
+// A colon is enough to show that this is a time. Digits alone need a start that has a time too.
+pub spec fn looks_like_time(clock: Clockface, start: Written) -> Bool {
+  match clock.style {
     :punctuated => true
     :either => start.time is not none
     :compact =>

@@ -4,10 +4,10 @@
 
 import ./calendar { DateFields }
 import ./end_spelling {
-  is_date_alone, is_shortened_date, is_time_without_t, is_whole_date, spells_end,
+  is_date_alone, is_shortened_date, is_whole_date, looks_like_time, spells_end,
 }
 import ./problem { Problem }
-import ./spelling { is_date_writable }
+import ./spelling { is_date_writable, spells_time }
 import ./syntax {
   Clockface, Written, WrittenDate, WrittenTime, numeral, read_clock, read_date, read_time,
   separators, split_before,
@@ -24,6 +24,9 @@ pub fn read_end(text: [u8], start: Written) -> Written fails Problem {
 
   (date_text, time_text) = split_before(text, separators)
   if time_text.first() is some(separator) {
+    // A stray space after the / mustn't turn the date in 2024-03-05/ 07 into seven o'clock.
+    if text is [' ', ..] and not is_bare_time(text[1..], start) { fail :malformed_date }
+
     day = if date_text.is_empty() { same_day(start) } else { read_end_date(date_text, start.date) }
     return with_time(day, read_time(separator, time_text[1..]), start)
   }
@@ -40,7 +43,7 @@ pub fn read_end(text: [u8], start: Written) -> Written fails Problem {
 // numbers, so that two lines of one feed aren't read in different ways.
 fn is_bare_time(text: [u8], start: Written) -> Bool {
   claim every time: WrittenTime {
-    if is_time_without_t(text, start, time) { result }
+    if spells_time(text, time) { result == looks_like_time(time.clock, start) }
   }
 
   claim every end: Written {

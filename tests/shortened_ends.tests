@@ -170,3 +170,15 @@ test "a compact offset doesn't make a compact end a time" {
   expect parse_interval("2024-03-05T09+0100/1130") fails :ambiguous_end
   expect parse_interval("2024-03-05T09+0100/113015") fails :malformed_date
 }
+
+test "a space after the slash doesn't turn a date into a time" {
+  text = each(
+    "2024-03-05/ 07",
+    "2024-03-05/ 04-01",
+    "2024-03-05/ 2025",
+    "20240305/ 0401",
+    "2024-03-05T09Z/ 2025-03",
+  )
+  expect parse_interval(text) fails :malformed_date
+  expect end_of(each("2024-03-05/ 11:30", "20240305T09/ 1130")) == "2024-03-05T11:30"
+}
