@@ -31,4 +31,4 @@
 - A space straight after the `/` stands for a T only if what follows would be a time without it. So `2024-03-05/ 11:30` is read, and `2024-03-05/ 07` is refused.
 - An end with a time gets the start's offset unless it has its own. If the start has a time but no offset, an end with an offset is refused.
 - If one end has no time, the two are compared as they were written, and the other's offset isn't applied.
-- The profile judges each end by itself, after the end has been filled in. Borrowing only the offset counts as a shortened end.
+- The profile judges each end by itself, after the end has been filled in. Borrowing only the offset counts as a shortened end. A clock that leaves out the hour has the style of the fields that it gives, or the start's if it gives just one.

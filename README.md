@@ -66,18 +66,23 @@ An `Interval` has a `start` and an `end`. A refused text fails with a `Problem` 
 `==` compares all four fields, so `2024-065` equals `2024-03-05`, but `T09:30` differs from `T09:30:00`.
 
 ## What's proved
-Taking a text apart into its numbers and marks is only tested. From there on, these hold for every input:
-- Calendar, week and day-of-year numbers give the day that they name, and are refused only if the years 0000 to 9999 have no such day. A year's nth week is the one with its nth Thursday.
-- The time and the offset are exactly those that were written, however long the fraction is.
-- `is_before` gives the true order, to the last digit.
-- No `Interval` ends before it starts, or has two times of which just one has an offset.
-- Every form that's found in an accepted text is one that the profile permits. Finding the forms is only tested.
+These hold for every text. The readers are proved against a grammar that says how fields are written, in src/spelling.stet and src/end_spelling.stet. The laws about the whole package are in proved.stet.
 
-These are proved of the text itself:
-- A result of `parse` has an offset exactly when a Z or a sign follows the start of its time, and `moment()` is none without one.
-- `parse` and `parse_interval` always finish, and nothing in the package panics.
+- **What's accepted.** `parse` accepts a text exactly when it fits the grammar, its day, time and offset exist, and the profile permits the forms that are found in it. That covers where `24:00` and a leap second may fall. `parse_interval` accepts a text exactly when both ends pass those checks, it doesn't end before it starts, and it doesn't have two times of which just one has an offset.
+- **Dates.** All six spellings of a day are accepted by the default profile, and give that day. With the same time after them, any that are accepted give equal timestamps. The first two days of the year 0000 have no week date.
+- **Times.** The time, the offset, the precision and the number of decimal places are exactly those that were written, however long the fraction is.
+- **Missing offsets.** A result of `parse` has an offset exactly when a Z or a sign follows the start of its time, and `moment()` is none without one.
+- **Moments.** `moment()` and `moment_assuming` give the timestamp's instant, rounded down to a microsecond. A leap second gives the last microsecond of its minute. Your offset is used only if the text had none.
+- **Shortened ends.** An end keeps the fields that it gives, and has the start's for the leading ones that it leaves out. If it has a time but gives no offset, it has the start's offset, or none if the start has none.
+- **Order.** `is_before` gives the true order, to the last digit. No `Interval` ends before it starts, and its end's moment is never before its start's.
+- **Profiles.** The three ready profiles hold exactly the forms that proved.stet lists. In a timestamp or either end of an interval, none of these gets past a profile that lacks its form: a precision, a fraction, a leap second, a time with no offset, or a `W`, `:`, space, comma, `+`, `Z`, `t` or `z`.
+- **Safety.** `parse` and `parse_interval` always finish, and nothing in the package panics.
 
 ## What's only tested
-- Which texts are well formed, what the three profiles hold, and where a leap second may fall.
-- What a shortened end borrows. Generated intervals are read in full, and again with each shared field left out.
-- A timestamp's precision, its printed text and the value of its `Moment`.
+- That the grammar and the ready profiles agree with ISO 8601 and RFC 3339. The proofs take them as they're written here.
+- Finding the other forms: calendar dates, days of the year, compact form, hyphens, mixed styles, offsets that are negative, have no minutes or are a `z`, `24:00`, and the two kinds of shortened end. So is that a text never needs a form that it doesn't use.
+- Which `Problem` a refused text fails with.
+- The printed text of a timestamp, an interval or a problem.
+- That a long text is read promptly. The tests go up to a million characters.
+
+None of the rules relies on a check of the answer at run time, except that each interval's ends are compared, so that a reversed one can be refused.
