@@ -129,6 +129,5 @@ proof fn smaller_quotient(a: Int, a_divisor: Int, b: Int, b_divisor: Int) {
   if a / a_divisor < quotient {
     prove a < quotient * a_divisor
     prove quotient * b_divisor <= b
-    prove a * b_divisor < quotient * a_divisor * b_divisor
   }
 }
