@@ -11,7 +11,7 @@ import ./src/spelling {
   four_digits, last_digit, punctuation, spells, spells_time, three_digits, two_digits,
 }
 import ./src/syntax { Style, Written, WrittenDate, WrittenTime }
-import ./src/timestamp { fraction_digits, gives_day }
+import ./src/timestamp { fraction_digits, gives_day, means }
 import ./timestamps {
   Form, Interval, Profile, Timestamp, iso_8601, parse, parse_interval, rfc_3339, unambiguous,
 }
@@ -148,6 +148,15 @@ pub proof fn no_value_slips_past_a_profile(text: Str, permitted: Profile) {
   claim if parse(text, permitted) returns stamp { is_value_permitted(stamp, permitted) }
   claim if parse_interval(text, permitted) returns interval {
     is_value_permitted(interval.start, permitted) and is_value_permitted(interval.end, permitted)
+  }
+
+  // Each value means some fields whose forms were checked.
+  prove every written: Written {
+    every stamp: Timestamp {
+      if means(written, stamp) and is_permitted(written, permitted) {
+        is_value_permitted(stamp, permitted)
+      }
+    }
   }
 }
 
