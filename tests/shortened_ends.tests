@@ -182,3 +182,14 @@ test "a space after the slash doesn't turn a date into a time" {
   expect parse_interval(text) fails :malformed_date
   expect end_of(each("2024-03-05/ 11:30", "20240305T09/ 1130")) == "2024-03-05T11:30"
 }
+
+test "a space after the slash doesn't turn the first field of an end into its hour" {
+  text = each(
+    "2024-03-05T09:00Z/ 04-10",
+    "2024-03-05T09:00/ 15",
+    "2024-03-05T09:00:00/ 11:30",
+    "20240305T090000Z/ 2024-04",
+  )
+  permitted = each(unambiguous, unambiguous.allowing([:end_without_hour]))
+  expect parse_interval(text, permitted) fails :malformed_date
+}
