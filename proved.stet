@@ -144,6 +144,22 @@ pub proof fn a_whole_end_is_kept(text: Str, end_text: Str, permitted: Profile) {
   }
 }
 
+// A stray space after the slash may get a text refused, but it never changes what a text means, or
+// gets one accepted.
+pub proof fn a_space_after_the_slash_changes_no_answer(
+  spaced: Str,
+  plain: Str,
+  permitted: Profile,
+) {
+  require spaced.cut('/') is (start_text, some(spaced_end))
+    and plain.cut('/') is (same_start_text, some(plain_end))
+    and start_text == same_start_text
+    and spaced_end.bytes == [' '] + plain_end.bytes
+  claim if parse_interval(spaced, permitted) returns interval {
+    parse_interval(plain, permitted) returns same and same == interval
+  }
+}
+
 pub proof fn no_value_slips_past_a_profile(text: Str, permitted: Profile) {
   claim if parse(text, permitted) returns stamp { is_value_permitted(stamp, permitted) }
   claim if parse_interval(text, permitted) returns interval {
