@@ -28,7 +28,7 @@
 - An end borrows from the start as that was written: a week's year and not its day's, and the day before a `24:00`.
 - A shortened date is spelled like the start's date without its leading fields, and that reading comes first. After `20240305`, `1231` is December 31.
 - After a start with a time, an end with no T is a time if it looks like one: `11`, `11:30`, `11-05` (with an offset), or `1130` if the start is compact. To give a day of the month there, add its time, as in `/07T17:00`. A year or a month there is refused.
-- A space straight after the `/` stands for a T only if what follows would be a time without it. So `2024-03-05/ 11:30` is read, and `2024-03-05/ 07` is refused.
+- A space straight after the `/` stands for a T only if what follows would be the same time without it. So `2024-03-05/ 11:30` is read, and `2024-03-05/ 07`, `T09:00/ 15` and `T09:00:00/ 11:30` are refused.
 - An end with a time gets the start's offset unless it has its own. If the start has a time but no offset, an end with an offset is refused.
 - If one end has no time, the two are compared as they were written, and the other's offset isn't applied.
 - The profile judges each end by itself, after the end has been filled in. Borrowing only the offset counts as a shortened end. A clock that leaves out the hour has the style of the fields that it gives, or the start's if it gives just one.

@@ -73,7 +73,7 @@ These hold for every text. The readers are proved against a grammar that says ho
 - **Times.** The time, the offset, the precision and the number of decimal places are exactly those that were written, however long the fraction is.
 - **Missing offsets.** A result of `parse` has an offset exactly when a Z or a sign follows the start of its time, and `moment()` is none without one.
 - **Moments.** `moment()` and `moment_assuming` give the timestamp's instant, rounded down to a microsecond. A leap second gives the last microsecond of its minute. Your offset is used only if the text had none.
-- **Shortened ends.** An end keeps the fields that it gives, and has the start's for the leading ones that it leaves out. If it has a time but gives no offset, it has the start's offset, or none if the start has none.
+- **Shortened ends.** An end keeps the fields that it gives, and has the start's for the leading ones that it leaves out. If it has a time but gives no offset, it has the start's offset, or none if the start has none. A stray space after the `/` may get a text refused, but never changes its answer.
 - **Order.** `is_before` gives the true order, to the last digit. No `Interval` ends before it starts, and its end's moment is never before its start's.
 - **Profiles.** The three ready profiles hold exactly the forms that proved.stet lists. In a timestamp or either end of an interval, none of these gets past a profile that lacks its form: a precision, a fraction, a leap second, a time with no offset, or a `W`, `:`, space, comma, `+`, `Z`, `t` or `z`.
 - **Safety.** `parse` and `parse_interval` always finish, and nothing in the package panics.

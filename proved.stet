@@ -1,17 +1,17 @@
 // Laws about the package as a whole.
 
-part proofs/marks
+part proofs/marks, proofs/spaces
 
 import time { Date }
 import ./src/calendar { DateFields }
-import ./src/end_spelling { spells_end }
+import ./src/end_spelling { spells_end, spells_interval }
 import ./src/fraction { rounding_keeps_order }
 import ./src/profile { is_permitted }
 import ./src/spelling {
   four_digits, last_digit, punctuation, spells, spells_time, three_digits, two_digits,
 }
 import ./src/syntax { Style, Written, WrittenDate, WrittenTime }
-import ./src/timestamp { fraction_digits, gives_day, means }
+import ./src/timestamp { fraction_digits, gives_day, is_real, means, resolve }
 import ./timestamps {
   Form, Interval, Profile, Timestamp, iso_8601, parse, parse_interval, rfc_3339, unambiguous,
 }
@@ -157,6 +157,20 @@ pub proof fn a_space_after_the_slash_changes_no_answer(
     and spaced_end.bytes == [' '] + plain_end.bytes
   claim if parse_interval(spaced, permitted) returns interval {
     parse_interval(plain, permitted) returns same and same == interval
+  }
+
+  prove every start: Written {
+    every end: Written {
+      if spells_interval(spaced, start, end) and is_real(end) and is_permitted(end, permitted) {
+        spells_interval(plain, start, with_t(end))
+          and is_real(with_t(end))
+          and is_permitted(with_t(end), permitted)
+          and resolve(with_t(end)) == resolve(end)
+      }
+    }
+  } by {
+    end_without_space(spaced.cut('/').1 else "", start, end)
+    t_changes_nothing(end, permitted)
   }
 }
 

@@ -27,7 +27,8 @@ spec fn has_time(text: [u8], start: Written, end: Written, given: WrittenTime) -
   if text.find_where(byte => byte is 'T' | 't' | ' ') is some(at) {
     text[at] == given.separator
       and spells_time(text[at + 1..], given)
-      and (text[0] != ' ' or looks_like_time(given.clock, start))
+      and (text[0] != ' '
+        or (looks_like_time(given.clock, start) and not has_fewer_fields(given.clock, start)))
       and is_date_before_time(text[..at], start, end, given.offset != end.time?.offset)
   } else {
     is_time_alone(text, start, end, given)
@@ -92,13 +93,17 @@ pub spec fn is_shortened_date(text: [u8], start: WrittenDate, end: WrittenDate) 
 spec fn is_time_alone(text: [u8], start: Written, end: Written, given: WrittenTime) -> Bool {
   end.date == start.date and match end.borrowed {
     :nothing => false
-    :date_or_offset => is_time_without_t(text, start, given)
-      and (start.time?.clock.last, given.clock.last) is not ((some(:minute), :hour)
-        | (some(:second), :hour | :minute))
+    :date_or_offset =>
+      is_time_without_t(text, start, given) and not has_fewer_fields(given.clock, start)
     :hour => start.time is some(start_time)
       and (is_last_field(text, start, start_time.clock, given)
         or is_last_two_fields(text, start, start_time.clock, given))
   }
+}
+
+// With no T before it, such a clock has left out the hour.
+spec fn has_fewer_fields(clock: Clockface, start: Written) -> Bool {
+  (start.time?.clock.last, clock.last) is (some(:minute), :hour) | (some(:second), :hour | :minute)
 }
 
 // As in T09:00/45 or T09:10:00/45. One field shows no style, so the clock has the start's.

@@ -25,10 +25,18 @@ pub fn read_end(text: [u8], start: Written) -> Written fails Problem {
   (date_text, time_text) = split_before(text, separators)
   if time_text.first() is some(separator) {
     // A stray space after the / mustn't turn the date in 2024-03-05/ 07 into seven o'clock.
-    if text is [' ', ..] and not is_bare_time(text[1..], start) { fail :malformed_date }
+    starts_with_space = text is [' ', ..]
+    if starts_with_space and not is_bare_time(text[1..], start) { fail :malformed_date }
 
     day = if date_text.is_empty() { same_day(start) } else { read_end_date(date_text, start.date) }
-    return with_time(day, read_time(separator, time_text[1..]), start)
+    time = read_time(separator, time_text[1..])
+
+    // Nor may it turn the minutes in T09:00/ 15 into an hour.
+    if starts_with_space and with_leading_fields(time.clock, start) is not none {
+      fail :malformed_date
+    }
+
+    return with_time(day, time, start)
   }
 
   if is_bare_time(text, start) { return read_bare_time(text, start) }
@@ -64,8 +72,7 @@ fn is_bare_time(text: [u8], start: Written) -> Bool {
 
 fn read_bare_time(text: [u8], start: Written) -> Written fails Problem {
   time = read_time('T', text)
-  if start.time is some(start_time)
-      and with_leading_fields(time.clock, start_time.clock) is some(clock) {
+  if with_leading_fields(time.clock, start) is some(clock) {
     return Written {
       ..with_time(same_day(start), WrittenTime { ..time, clock }, start),
       borrowed: :hour,
@@ -77,12 +84,13 @@ fn read_bare_time(text: [u8], start: Written) -> Written fails Problem {
 
 // In ISO 8601, a clock with fewer fields than the start's has left out the first ones. Returns none
 // if it has at least as many.
-fn with_leading_fields(end: Clockface, start: Clockface) -> Clockface? {
-  match (start.last, end.last) {
-    (:minute, :hour) => Clockface { ..start, minute: end.hour }
-    (:second, :hour) => Clockface { ..start, second: end.hour }
+fn with_leading_fields(end: Clockface, start: Written) -> Clockface? {
+  start_clock = try start.time?.clock
+  match (start_clock.last, end.last) {
+    (:minute, :hour) => Clockface { ..start_clock, minute: end.hour }
+    (:second, :hour) => Clockface { ..start_clock, second: end.hour }
     (:second, :minute) => Clockface {
-      ..start,
+      ..start_clock,
       minute: end.hour,
       second: end.minute,
       style: end.style,

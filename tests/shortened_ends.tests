@@ -193,3 +193,8 @@ test "a space after the slash doesn't turn the first field of an end into its ho
   permitted = each(unambiguous, unambiguous.allowing([:end_without_hour]))
   expect parse_interval(text, permitted) fails :malformed_date
 }
+
+test "a space after the slash is a T if the end has as many fields as the start" {
+  (start, end) = each(("09", "11"), ("09", "11:30"), ("09:00", "11:30"), ("09:00:00", "11:30:15"))
+  expect end_of("2024-03-05T{start}/ {end}") == "2024-03-05T{end}"
+}
