@@ -64,6 +64,11 @@ pub fn parse(text: Str, permitted: Profile = unambiguous) -> Timestamp fails Pro
     permitted.permits(:time_without_offset)
   }
 
+  // The profile is blamed only if the text is well formed, and exists.
+  claim if fails :not_permitted(_) {
+    any written: Written { spells(text, written) and timestamp.is_real(written) }
+  }
+
   accept(syntax.read_timestamp(text), permitted)
 }
 
@@ -95,6 +100,15 @@ pub fn parse_interval(text: Str, permitted: Profile = unambiguous) -> Interval f
           == (is_acceptable(start, permitted)
             and is_acceptable(end, permitted)
             and are_in_order(timestamp.resolve(start), timestamp.resolve(end)))
+      }
+    }
+  }
+
+  // The profile is blamed only if both ends are well formed, and exist.
+  claim if fails :not_permitted(_) {
+    any start: Written {
+      any end: Written {
+        spells_interval(text, start, end) and timestamp.is_real(start) and timestamp.is_real(end)
       }
     }
   }
