@@ -75,13 +75,13 @@ These hold for every text. The readers are proved against a grammar that says ho
 - **Moments.** `moment()` and `moment_assuming` give the timestamp's instant, rounded down to a microsecond. A leap second gives the last microsecond of its minute. Your offset is used only if the text had none.
 - **Shortened ends.** An end keeps the fields that it gives, and has the start's for the leading ones that it leaves out. If it has a time but gives no offset, it has the start's offset, or none if the start has none. A stray space after the `/` may get a text refused, but never changes its answer.
 - **Order.** `is_before` gives the true order, to the last digit. No `Interval` ends before it starts, and its end's moment is never before its start's.
-- **Profiles.** The three ready profiles hold exactly the forms that proved.stet lists. In a timestamp or either end of an interval, none of these gets past a profile that lacks its form: a precision, a fraction, a leap second, a time with no offset, or a `W`, `:`, space, comma, `+`, `Z`, `t` or `z`.
+- **Profiles.** The three ready profiles hold exactly the forms that proved.stet lists. In a timestamp or either end of an interval, none of these gets past a profile that lacks its form: a precision, a fraction, a leap second, a time with no offset, or a `W`, `:`, space, comma, `+`, `Z`, `t` or `z`. A text fails with `not_permitted` only if it's well formed and its days and times exist.
 - **Safety.** `parse` and `parse_interval` always finish, and nothing in the package panics.
 
 ## What's only tested
 - That the grammar and the ready profiles agree with ISO 8601 and RFC 3339. The proofs take them as they're written here.
 - Finding the other forms: calendar dates, days of the year, compact form, hyphens, mixed styles, offsets that are negative, have no minutes or are a `z`, `24:00`, and the two kinds of shortened end. So is that a text never needs a form that it doesn't use.
-- Which `Problem` a refused text fails with.
+- Which `Problem` a refused text fails with, apart from that rule about `not_permitted`.
 - The printed text of a timestamp, an interval or a problem.
 - That a long text is read promptly. The tests go up to a million characters.
 

@@ -69,7 +69,10 @@ pub fn parse(text: Str, permitted: Profile = unambiguous) -> Timestamp fails Pro
     any written: Written { spells(text, written) and timestamp.is_real(written) }
   }
 
-  accept(syntax.read_timestamp(text), permitted)
+  written = syntax.read_timestamp(text)
+  stamp = timestamp.resolve(written)
+  check_forms(written, permitted)
+  stamp
 }
 
 // Reads two timestamps with a / between them. The end may leave out its leading fields and its
@@ -116,14 +119,13 @@ pub fn parse_interval(text: Str, permitted: Profile = unambiguous) -> Interval f
   (start_text, after_slash) = text.cut('/')
   end_text = after_slash else fail :missing_slash
   start = syntax.read_timestamp(start_text)
-  interval.between(accept(start, permitted), accept(read_end(end_text, start), permitted))
-}
+  start_stamp = timestamp.resolve(start)
+  end = read_end(end_text, start)
+  end_stamp = timestamp.resolve(end)
 
-// The value comes first, so that a time that doesn't exist isn't blamed on the profile.
-fn accept(written: Written, permitted: Profile) -> Timestamp fails Problem {
-  stamp = timestamp.resolve(written)
-  check_forms(written, permitted)
-  stamp
+  check_forms(start, permitted)
+  check_forms(end, permitted)
+  interval.between(start_stamp, end_stamp)
 }
 
 spec fn is_acceptable(written: Written, permitted: Profile) -> Bool {
