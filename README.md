@@ -39,7 +39,7 @@ demo/main.stet says what any text means. Build it with `stet build demo/main.ste
 | Offset, after a time | `Z`, `+01:00`, `-05` | `+0100` |
 | Interval | `2024-03-05/2024-04-01`, `2024-03-05/07`, `2024-03-05T09:00/11:30`, `2024-03-05T09:00/07T17:00` | `20240305/0401`, `20240305T0900/1130` |
 
-Years run from 0000 to 9999. Durations such as `P1D`, repeating or open-ended intervals, times with no date and names of time zones are refused. NOTES.md has the finer rules.
+Years run from 0000 to 9999. Durations such as `P1D`, repeating or open-ended intervals, times with no date and names of time zones are refused. After a start with a time, an end with no T is a time if it looks like one, so `20240305T0900/1231` ends at 12:31. NOTES.md has the finer rules.
 
 ## Profiles
 `parse` and `parse_interval` take a profile, which is a set of the forms in src/form.stet. Start from one of these and call `allowing` or `without`, or list your own with `Profile.of`.
@@ -47,7 +47,7 @@ Years run from 0000 to 9999. Durations such as `P1D`, repeating or open-ended in
 | Profile | It permits |
 |-|-|
 | `unambiguous`, the default | Every form but an end that leaves out the hour, as in `T09:00:00/11:30` |
-| `iso_8601` | The standard's forms. So no space for the T, lower case, `-00:00` or mix of compact and punctuated form |
+| `iso_8601` | The standard's forms. So no space for the T, lower case, `-00:00` or mix of compact and punctuated form in one timestamp. An interval's two ends may differ in style |
 | `rfc_3339` | Only the likes of `2024-03-05T09:30:15.25+01:00` |
 
 ## Results
@@ -61,7 +61,7 @@ An `Interval` has a `start` and an `end`. A refused text fails with a `Problem` 
 | `precision`, `decimal_places()` | The smallest unit that was written, and the number of digits in its fraction |
 | `moment()` | The `Moment`, rounded down to a microsecond, or none if there's no offset |
 | `moment_assuming(offset)` | The same, with your offset if the text had none |
-| `is_before(other)` | The exact order, or none if only one of the two has an offset |
+| `is_before(other)` | Whether this starts before the other, or none if only one of the two has an offset. If neither has, they're taken to be on one clock |
 
 `==` compares all four fields, so `2024-065` equals `2024-03-05`, but `T09:30` differs from `T09:30:00`.
 
@@ -74,7 +74,7 @@ These hold for every text. The readers are proved against a grammar that says ho
 - **Missing offsets.** A result of `parse` has an offset exactly when a Z or a sign follows the start of its time, and `moment()` is none without one.
 - **Moments.** `moment()` and `moment_assuming` give the timestamp's instant, rounded down to a microsecond. A leap second gives the last microsecond of its minute. Your offset is used only if the text had none.
 - **Shortened ends.** An end keeps the fields that it gives, and has the start's for the leading ones that it leaves out. If it has a time but gives no offset, it has the start's offset, or none if the start has none. A stray space after the `/` may get a text refused, but never changes its answer.
-- **Order.** `is_before` gives the true order, to the last digit. No `Interval` ends before it starts, and its end's moment is never before its start's.
+- **Order.** `is_before` gives the true order, to the last digit. No `Interval` ends before it starts, and if both ends have a `moment()`, the end's is never the earlier. An end with no time has no offset, and is compared on the other end's clock. If you give it a different offset with `moment_assuming`, the length can come out negative.
 - **Profiles.** The three ready profiles hold exactly the forms that proved.stet lists. In a timestamp or either end of an interval, none of these gets past a profile that lacks its form: a precision, a fraction, a leap second, a time with no offset, or a `W`, `:`, space, comma, `+`, `Z`, `t` or `z`. A text fails with `not_permitted` only if it's well formed and its days and times exist.
 - **Safety.** `parse` and `parse_interval` always finish, and nothing in the package panics.
 
