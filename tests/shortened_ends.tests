@@ -1,4 +1,4 @@
-import timestamps { iso_8601, parse, parse_interval, unambiguous }
+import timestamps { iso_8601, parse, parse_interval, rfc_3339, unambiguous }
 
 fn end_of(text: Str) -> Text { "{parse_interval(text).end}" }
 
@@ -104,6 +104,40 @@ test "an end that could be a time or a year is refused" {
   expect parse_interval("2024-03-05T09:00Z/{each("2025", "1130", "2024-04")}") fails :ambiguous_end
 }
 
+test "an end that could be a date or a time with an offset is refused by every profile" {
+  text = each(
+    "2024-03-05T09Z/12-20",
+    "2024-03-05T09:00Z/03-14",
+    "20240305T0900Z/2024-04",
+    "2024-03-05T09Z/12-25",
+    "2024-03-05T09/12-20",
+    "2024-03-05T09+01/12-20",
+    "2024-03-05T09:00-05:00/03-14",
+    "20240305T0900-0500/1130-05",
+    "20240305T090000Z/2024-04",
+    "2024-W10-2T09Z/13-05",
+    "2024-03-05T09Z/99-99",
+  )
+  expect parse_interval(text, each(unambiguous, iso_8601, rfc_3339)) fails :ambiguous_end
+}
+
+test "after an offset like -05, an end that looks like a time with such an offset is one" {
+  expect end_of("2024-03-05T09-05/11-05") == "2024-03-05T11-05:00"
+  expect end_of("20240310T0100-05/0400-04") == "2024-03-10T04:00-04:00"
+  expect end_of("2024-03-05T09{each("-05", "-00")}/{each("", " ")}12-20") == "2024-03-05T12-20:00"
+  expect parse_interval("2024-03-05T09:00-05/2024-04") fails :ambiguous_end
+}
+
+test "an end isn't ambiguous if it has any other shape, or its start has no time" {
+  expect end_of("2024-03-05T09Z/{each("T12-05", "12-05:00", "12-0500")}") == "2024-03-05T12-05:00"
+  expect end_of("2024-03-05T09Z/12+01") == "2024-03-05T12+01:00"
+  expect end_of("2024-03-05T09Z/12.5-05") == "2024-03-05T12:30:00.0-05:00"
+  expect end_of("20240305T09Z/123015-05") == "2024-03-05T12:30:15-05:00"
+  expect end_of("2024-03-05T09Z/12-20T09") == "2024-12-20T09Z"
+  expect end_of("2024-03-05/12-20") == "2024-12-20"
+  expect end_of("20240305T0900/1231") == "2024-03-05T12:31"
+}
+
 fn iso_end_of(times: Str) -> Text { "{parse_interval("2024-03-05T{times}", iso_8601).end}" }
 
 test iso_end_of {
@@ -178,6 +212,8 @@ test "a space after the slash doesn't turn a date into a time" {
     "2024-03-05/ 2025",
     "20240305/ 0401",
     "2024-03-05T09Z/ 2025-03",
+    "2024-03-05T09Z/ 12-20",
+    "20240305T0900Z/ 2024-04",
   )
   expect parse_interval(text) fails :malformed_date
   expect end_of(each("2024-03-05/ 11:30", "20240305T09/ 1130")) == "2024-03-05T11:30"
