@@ -130,6 +130,36 @@ pub proof fn no_offset_is_made_up(text: Str, permitted: Profile) {
   }
 }
 
+// An end such as 12-20 or 2024-04 never comes back with a time, even with a space before it, unless
+// the start has an offset that's written like -05.
+pub proof fn no_date_becomes_a_time(text: Str, permitted: Profile) {
+  claim if parse_interval(text, permitted) returns interval
+      and text.cut('/') is (start_text, some(end_text))
+      and (has_date_shape(end_text)
+        or (end_text.bytes is [' ', ..] and has_date_shape(end_text.bytes[1..])))
+      and interval.end.time is not none {
+    interval.start.offset is not none and start_text.bytes is [.., '-', _, _]
+  }
+}
+
+// After any other start with a time, every profile gives the same reason for refusing such an end.
+pub proof fn a_date_after_a_time_is_ambiguous(text: Str, permitted: Profile) {
+  claim if text.cut('/') is (start_text, some(end_text))
+      and parse(start_text) returns start
+      and start.time is not none
+      and start_text.bytes is not [.., '-', _, _]
+      and has_date_shape(end_text) {
+    parse_interval(text, permitted) fails :ambiguous_end
+  }
+}
+
+// Whether the text is NN-NN or NNNN-NN, where N is a digit.
+spec fn has_date_shape(text: [u8]) -> Bool {
+  text.size is 5 | 7 and every i in 0..text.size {
+    if i == text.size - 3 { text[i] == '-' } else { text[i].is_digit() }
+  }
+}
+
 // An end that's a timestamp by itself keeps all that it gives. A year or a month is left out, since
 // after 20240305T09, 1130 is a time, and 1130-05 is a time with an offset.
 pub proof fn a_whole_end_is_kept(text: Str, end_text: Str, permitted: Profile) {
