@@ -39,7 +39,11 @@ demo/main.stet says what any text means. Build it with `stet build demo/main.ste
 | Offset, after a time | `Z`, `+01:00`, `-05` | `+0100` |
 | Interval | `2024-03-05/2024-04-01`, `2024-03-05/07`, `2024-03-05T09:00/11:30`, `2024-03-05T09:00/07T17:00` | `20240305/0401`, `20240305T0900/1130` |
 
-Years run from 0000 to 9999. Durations such as `P1D`, repeating or open-ended intervals, times with no date and names of time zones are refused. After a start with a time, an end with no T is a time if it looks like one, so `20240305T0900/1231` ends at 12:31. NOTES.md has the finer rules.
+Years run from 0000 to 9999. Durations such as `P1D`, repeating or open-ended intervals, times with no date and names of time zones are refused.
+
+After a start with a time, an end with no T is a time if it looks like one. But an end that's exactly `NN-NN` or `NNNN-NN`, as in `2024-03-05T09Z/12-20`, could be a date or a time with an offset, so it fails with `ambiguous_end` under every profile.
+
+That rule has a limit. It doesn't apply if the start's own offset is a minus sign and just two digits, as in `2024-03-05T09-05/11-05`. After such a start, `/12-20` is still a time, 12:00-20:00, just as `/1231` is 12:31 after the compact start `20240305T0900`. Writing the T removes the doubt: `/T12-20` is a time, and `/12-20T09` is on December 20. NOTES.md has the finer rules.
 
 ## Profiles
 `parse` and `parse_interval` take a profile, which is a set of the forms in src/form.stet. Start from one of these and call `allowing` or `without`, or list your own with `Profile.of`.
@@ -74,6 +78,7 @@ These hold for every text. The readers are proved against a grammar that says ho
 - **Missing offsets.** A result of `parse` has an offset exactly when a Z or a sign follows the start of its time, and `moment()` is none without one.
 - **Moments.** `moment()` and `moment_assuming` give the timestamp's instant, rounded down to a microsecond. A leap second gives the last microsecond of its minute. Your offset is used only if the text had none.
 - **Shortened ends.** An end keeps the fields that it gives, and has the start's for the leading ones that it leaves out. If it has a time but gives no offset, it has the start's offset, or none if the start has none. A stray space after the `/` may get a text refused, but never changes its answer.
+- **Ambiguous ends.** An end written as `NN-NN` or `NNNN-NN` never comes back with a time, even with a space before it, unless the start's offset is written like `-05`. After any other valid start with a time, such an end with no space fails with `ambiguous_end` under every profile.
 - **Order.** `is_before` gives the true order, to the last digit. No `Interval` ends before it starts, and if both ends have a `moment()`, the end's is never the earlier. An end with no time has no offset, and is compared on the other end's clock. If you give it a different offset with `moment_assuming`, the length can come out negative.
 - **Profiles.** The three ready profiles hold exactly the forms that proved.stet lists. In a timestamp or either end of an interval, none of these gets past a profile that lacks its form: a precision, a fraction, a leap second, a time with no offset, or a `W`, `:`, space, comma, `+`, `Z`, `t` or `z`. A text fails with `not_permitted` only if it's well formed and its days and times exist.
 - **Safety.** `parse` and `parse_interval` always finish, and nothing in the package panics.
@@ -81,7 +86,7 @@ These hold for every text. The readers are proved against a grammar that says ho
 ## What's only tested
 - That the grammar and the ready profiles agree with ISO 8601 and RFC 3339. The proofs take them as they're written here.
 - Finding the other forms: calendar dates, days of the year, compact form, hyphens, mixed styles, offsets that are negative, have no minutes or are a `z`, `24:00`, and the two kinds of shortened end. So is that a text never needs a form that it doesn't use.
-- Which `Problem` a refused text fails with, apart from that rule about `not_permitted`.
+- Which `Problem` a refused text fails with, apart from those rules about `ambiguous_end` and `not_permitted`.
 - The printed text of a timestamp, an interval or a problem.
 - That a long text is read promptly. The tests go up to a million characters.
 

@@ -133,12 +133,19 @@ pub proof fn no_offset_is_made_up(text: Str, permitted: Profile) {
 // An end such as 12-20 or 2024-04 never comes back with a time, even with a space before it, unless
 // the start has an offset that's written like -05.
 pub proof fn no_date_becomes_a_time(text: Str, permitted: Profile) {
-  claim if parse_interval(text, permitted) returns interval
-      and text.cut('/') is (start_text, some(end_text))
-      and (has_date_shape(end_text)
-        or (end_text.bytes is [' ', ..] and has_date_shape(end_text.bytes[1..])))
-      and interval.end.time is not none {
-    interval.start.offset is not none and start_text.bytes is [.., '-', _, _]
+  require text.cut('/').1 is some(end_text) and has_date_shape(end_text.trim_prefix(" "))
+
+  spec start_text = text.cut('/').0.bytes
+  claim if parse_interval(text, permitted) returns interval and interval.end.time is not none {
+    interval.start.offset is not none and start_text is [.., '-', _, _]
+  }
+
+  prove every start: Written {
+    every end: Written {
+      if spells_interval(text, start, end) and end.time is not none {
+        start.time?.offset?.mark == '-' and start.time?.offset?.size?.last == :hour
+      }
+    }
   }
 }
 
@@ -161,7 +168,7 @@ spec fn has_date_shape(text: [u8]) -> Bool {
 }
 
 // An end that's a timestamp by itself keeps all that it gives. A year or a month is left out, since
-// after 20240305T09, 1130 is a time, and 1130-05 is a time with an offset.
+// after 20240305T09-05, 1130 is a time, and 1130-05 is a time with an offset.
 pub proof fn a_whole_end_is_kept(text: Str, end_text: Str, permitted: Profile) {
   require text.cut('/').1 is some(after) and after == end_text
   claim if parse_interval(text, permitted) returns interval

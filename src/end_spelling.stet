@@ -28,7 +28,7 @@ spec fn has_time(text: [u8], start: Written, end: Written, given: WrittenTime) -
     text[at] == given.separator
       and spells_time(text[at + 1..], given)
       and (text[0] != ' '
-        or (looks_like_time(given.clock, start) and not has_fewer_fields(given.clock, start)))
+        or (looks_like_time(given, start) and not has_fewer_fields(given.clock, start)))
       and is_date_before_time(text[..at], start, end, given.offset != end.time?.offset)
   } else {
     is_time_alone(text, start, end, given)
@@ -140,15 +140,28 @@ spec fn is_last_two_fields(
 }
 
 pub spec fn is_time_without_t(text: [u8], start: Written, given: WrittenTime) -> Bool {
-  spells_time(text, given) and given.separator == 'T' and looks_like_time(given.clock, start)
+  spells_time(text, given) and given.separator == 'T' and looks_like_time(given, start)
 }
 
 // A colon is enough to show that this is a time. Digits alone need a start that has a time too.
-pub spec fn looks_like_time(clock: Clockface, start: Written) -> Bool {
-  match clock.style {
+pub spec fn looks_like_time(given: WrittenTime, start: Written) -> Bool {
+  if is_spelled_like_date(given) and not has_negative_hour_offset(start.time) { return false }
+
+  match given.clock.style {
     :punctuated => true
     :either => start.time is not none
     :compact =>
       start.time is some(time) and (start.date.style is :compact or time.clock.style is :compact)
   }
+}
+
+// As in 12-20 or 2024-04.
+spec fn is_spelled_like_date(time: WrittenTime) -> Bool {
+  (time.clock.last, time.clock.style) is (:hour, _) | (:minute, :compact)
+    and time.decimals is none
+    and has_negative_hour_offset(time)
+}
+
+spec fn has_negative_hour_offset(time: WrittenTime?) -> Bool {
+  time?.offset is some(offset) and offset.mark == '-' and offset.size?.last == :hour
 }

@@ -40,6 +40,7 @@ pub fn read_end(text: [u8], start: Written) -> Written fails Problem {
   }
 
   if is_bare_time(text, start) { return read_bare_time(text, start) }
+  if is_ambiguous(text, start) { fail :ambiguous_end }
 
   // After T09:00, 2025 and 2025-03 could be meant as 20:25, without and with an offset.
   end = read_end_date(text, start.date)
@@ -51,12 +52,14 @@ pub fn read_end(text: [u8], start: Written) -> Written fails Problem {
 // numbers, so that two lines of one feed aren't read in different ways.
 fn is_bare_time(text: [u8], start: Written) -> Bool {
   claim every time: WrittenTime {
-    if spells_time(text, time) { result == looks_like_time(time.clock, start) }
+    if spells_time(text, time) { result == looks_like_time(time, start) }
   }
 
   claim every end: Written {
     if is_date_alone(text, start, end) { not result }
   }
+
+  if is_ambiguous(text, start) { return false }
 
   (clock_text, _) = split_before(text, after_clock)
   if clock_text.has(':') { return true }
@@ -68,6 +71,19 @@ fn is_bare_time(text: [u8], start: Written) -> Bool {
   is_start_compact = start.date.style is :compact or start_time.clock.style is :compact
   is_whole_date = read_date(text) is some(date) and not date.fields.is_year_or_month()
   is_start_compact and not is_whole_date
+}
+
+// After a time, 12-20 and 2024-04 could be dates, or times with the offsets -20 and -04. A start
+// whose own offset is written like that shows that its writer means a time.
+fn is_ambiguous(text: [u8], start: Written) -> Bool {
+  start_time = start.time else return false
+  if start_time.offset?.mark == '-' and start_time.offset?.size?.last == :hour { return false }
+
+  match text {
+    [a, b, '-', c, d] => [a, b, c, d].all(byte => byte.is_digit())
+    [a, b, c, d, '-', e, f] => [a, b, c, d, e, f].all(byte => byte.is_digit())
+    else => false
+  }
 }
 
 fn read_bare_time(text: [u8], start: Written) -> Written fails Problem {

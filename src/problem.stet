@@ -15,7 +15,7 @@ pub type Problem =
   // This is the first of the text's forms that the profile lacks.
   | not_permitted(Form)
   | missing_slash
-  // A year or a month follows a start that has a time.
+  // After a start with a time, an end such as 2025, 2024-04 or 12-20 could be a date or a time.
   | ambiguous_end
   | offset_on_one_end
   | ends_before_start
@@ -30,7 +30,7 @@ Problem is Shown {
       :out_of_range(field) => "the {field.name.replace("_", " ")} is out of range"
       :not_permitted(form) => "the profile doesn't permit {form.description}"
       :missing_slash => "expected a / between the start and the end"
-      :ambiguous_end => "the end could be a time, or a year or a month"
+      :ambiguous_end => "the end could be a date or a time"
       :offset_on_one_end => "only one of the two times has an offset, so their order is unknown"
       :ends_before_start => "the interval ends before it starts"
     }

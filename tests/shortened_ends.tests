@@ -1,4 +1,4 @@
-import timestamps { iso_8601, parse, parse_interval, rfc_3339, unambiguous }
+import timestamps { Problem, iso_8601, parse, parse_interval, rfc_3339, unambiguous }
 
 fn end_of(text: Str) -> Text { "{parse_interval(text).end}" }
 
@@ -112,6 +112,7 @@ test "an end that could be a date or a time with an offset is refused by every p
     "2024-03-05T09Z/12-25",
     "2024-03-05T09/12-20",
     "2024-03-05T09+01/12-20",
+    "2024-03-05T09:00/03-14",
     "2024-03-05T09:00-05:00/03-14",
     "20240305T0900-0500/1130-05",
     "20240305T090000Z/2024-04",
@@ -120,6 +121,8 @@ test "an end that could be a date or a time with an offset is refused by every p
   )
   expect parse_interval(text, each(unambiguous, iso_8601, rfc_3339)) fails :ambiguous_end
 }
+
+expect "{Problem.ambiguous_end}" == "the end could be a date or a time"
 
 test "after an offset like -05, an end that looks like a time with such an offset is one" {
   expect end_of("2024-03-05T09-05/11-05") == "2024-03-05T11-05:00"
@@ -152,7 +155,7 @@ test "an end that leaves out the hour is refused unless the profile asks for it"
     "2024-03-05T09:00/11",
     "2024-03-05T09:00:00Z/11:30",
     "20240305T090000/1130",
-    "2024-03-05T09:00/03-14",
+    "2024-03-05T09:00-05/03-14",
   )
   expect parse_interval(text) fails :not_permitted(:end_without_hour)
 }
@@ -175,15 +178,19 @@ test "every kind of end with a time gets the start's offset, or keeps its own" {
     ("2025W011T0900", "5T1130", "2025-01-03T11:30"),
     ("2024-065T09", "070T11", "2024-03-10T11"),
   )
-  for offset in ["", "Z", "-00:00", "+01:00", "-0330", "+14"] {
+  for offset in ["", "Z", "-00:00", "+01:00", "-0330", "-03", "+14"] {
     everything = unambiguous.allowing([:end_without_hour])
     expect parse_interval("{start}{offset}/{end}", everything).end == parse("{in_full}{offset}")
 
-    with_own = "{start}{offset}/{end}-05"
-    if offset.is_empty() {
-      expect parse_interval(with_own, everything) fails :offset_on_one_end
-    } else {
-      expect parse_interval(with_own, everything).end == parse("{in_full}-05")
+    for own in ["-05", "-05:00"] {
+      with_own = "{start}{offset}/{end}{own}"
+      if "{end}{own}" is "45-05" | "00-05" and offset != "-03" {
+        expect parse_interval(with_own, everything) fails :ambiguous_end
+      } else if offset.is_empty() {
+        expect parse_interval(with_own, everything) fails :offset_on_one_end
+      } else {
+        expect parse_interval(with_own, everything).end == parse("{in_full}-05")
+      }
     }
   }
 }
@@ -197,7 +204,8 @@ test "a compact date or a compact clock is enough to make a compact end a time" 
   start = each("20240305T09", "2024W102T09", "2024065T09", "20240305T09:00", "2024-03-05T0900")
   expect end_of("{start}/1130") == "2024-03-05T11:30"
   expect end_of("{start}/113015.5") == "2024-03-05T11:30:15.5"
-  expect end_of("{start}Z/1130-05") == "2024-03-05T11:30-05:00"
+  expect end_of("{start}-04/1130-05") == "2024-03-05T11:30-05:00"
+  expect parse_interval("{start}Z/1130-05") fails :ambiguous_end
 }
 
 test "a compact offset doesn't make a compact end a time" {
