@@ -51,7 +51,7 @@ That rule has a limit. It doesn't apply if the start's own offset is a minus sig
 | Profile | It permits |
 |-|-|
 | `unambiguous`, the default | Every form but an end that leaves out the hour, as in `T09:00:00/11:30` |
-| `iso_8601` | The standard's forms. So no space for the T, lower case, `-00:00` or mix of compact and punctuated form in one timestamp. An interval's two ends may differ in style |
+| `iso_8601` | The standard's forms. So no space for the T, lower case, `-00:00` or mix of compact and punctuated form in a timestamp or a whole interval |
 | `rfc_3339` | Only the likes of `2024-03-05T09:30:15.25+01:00` |
 
 ## Results
@@ -72,7 +72,7 @@ An `Interval` has a `start` and an `end`. A refused text fails with a `Problem` 
 ## What's proved
 These hold for every text. The readers are proved against a grammar that says how fields are written, in src/spelling.stet and src/end_spelling.stet. The laws about the whole package are in proved.stet.
 
-- **What's accepted.** `parse` accepts a text exactly when it fits the grammar, its day, time and offset exist, and the profile permits the forms that are found in it. That covers where `24:00` and a leap second may fall. `parse_interval` accepts a text exactly when both ends pass those checks, it doesn't end before it starts, and it doesn't have two times of which just one has an offset.
+- **What's accepted.** `parse` accepts a text exactly when it fits the grammar, its day, time and offset exist, and the profile permits the forms that are found in it. That covers where `24:00` and a leap second may fall. `parse_interval` accepts a text exactly when both ends pass those checks, it keeps to one style or the profile has `mixed_styles`, it doesn't end before it starts, and it doesn't have two times of which just one has an offset.
 - **Dates.** All six spellings of a day are accepted by the default profile, and give that day. With the same time after them, any that are accepted give equal timestamps. The first two days of the year 0000 have no week date.
 - **Times.** The time, the offset, the precision and the number of decimal places are exactly those that were written, however long the fraction is.
 - **Missing offsets.** A result of `parse` has an offset exactly when a Z or a sign follows the start of its time, and `moment()` is none without one.
@@ -81,11 +81,12 @@ These hold for every text. The readers are proved against a grammar that says ho
 - **Ambiguous ends.** An end written as `NN-NN` or `NNNN-NN` never comes back with a time, even with a space before it, unless the start's offset is written like `-05`. After any other valid start with a time, such an end with no space fails with `ambiguous_end` under every profile.
 - **Order.** `is_before` gives the true order, to the last digit. No `Interval` ends before it starts, and if both ends have a `moment()`, the end's is never the earlier. An end with no time has no offset, and is compared on the other end's clock. If you give it a different offset with `moment_assuming`, the length can come out negative.
 - **Profiles.** The three ready profiles hold exactly the forms that proved.stet lists. In a timestamp or either end of an interval, none of these gets past a profile that lacks its form: a precision, a fraction, a leap second, a time with no offset, or a `W`, `:`, space, comma, `+`, `Z`, `t` or `z`. A text fails with `not_permitted` only if it's well formed and its days and times exist.
+- **One style.** If the profile lacks `mixed_styles`, no interval has both compact and punctuated form among the dates, clocks and offsets of its two ends.
 - **Safety.** `parse` and `parse_interval` always finish, and nothing in the package panics.
 
 ## What's only tested
 - That the grammar and the ready profiles agree with ISO 8601 and RFC 3339. The proofs take them as they're written here.
-- Finding the other forms: calendar dates, days of the year, compact form, hyphens, mixed styles, offsets that are negative, have no minutes or are a `z`, `24:00`, and the two kinds of shortened end. So is that a text never needs a form that it doesn't use.
+- Finding the other forms: calendar dates, days of the year, compact form, hyphens, mixed styles in a text for `parse`, offsets that are negative, have no minutes or are a `z`, `24:00`, and the two kinds of shortened end. So is that a text never needs a form that it doesn't use.
 - Which `Problem` a refused text fails with, apart from those rules about `ambiguous_end` and `not_permitted`.
 - The printed text of a timestamp, an interval or a problem.
 - That a long text is read promptly. The tests go up to a million characters.

@@ -1,12 +1,12 @@
 // Laws about the package as a whole.
 
-part proofs/marks, proofs/spaces
+part proofs/marks, proofs/spaces, proofs/styles
 
 import time { Date }
 import ./src/calendar { DateFields }
 import ./src/end_spelling { spells_end, spells_interval }
 import ./src/fraction { rounding_keeps_order }
-import ./src/profile { is_permitted }
+import ./src/profile { are_in_one_style, fits_style, is_permitted }
 import ./src/spelling {
   four_digits, last_digit, punctuation, spells, spells_time, three_digits, two_digits,
 }
@@ -146,6 +146,9 @@ pub proof fn no_date_becomes_a_time(text: Str, permitted: Profile) {
         start.time?.offset?.mark == '-' and start.time?.offset?.size?.last == :hour
       }
     }
+  } by {
+    // This spares the prover a long search through ends that start with a space.
+    end_without_space(text.cut('/').1 else "", start, end)
   }
 }
 
@@ -209,6 +212,36 @@ pub proof fn a_space_after_the_slash_changes_no_answer(
     end_without_space(spaced.cut('/').1 else "", start, end)
     t_changes_nothing(end, permitted)
   }
+}
+
+// An interval that plainly has both styles is refused by every profile that lacks mixed_styles.
+pub proof fn no_mix_slips_past_a_profile(text: Str, permitted: Profile) {
+  spec before = text.cut('/').0
+  spec after = text.cut('/').1 else ""
+  spec is_mixed = (starts_compact(before) or starts_compact(after))
+    and (shows_punctuation(before) or shows_punctuation(after))
+  claim if is_mixed and parse_interval(text, permitted) succeeds {
+    permitted.permits(:mixed_styles)
+  }
+
+  prove every start: Written {
+    every end: Written {
+      if is_mixed and spells_interval(text, start, end) { not are_in_one_style(start, end) }
+    }
+  } by {
+    style_of_timestamp(before, start)
+    style_of_end(after, start, end)
+  }
+}
+
+// As in 20240305, 2024065 or 2024W10.
+spec fn starts_compact(text: [u8]) -> Bool {
+  text.size > 4 and (every byte in text[..4] { byte.is_digit() }) and text[4] is '0'..='9' | 'W'
+}
+
+// As in 09:30, 2024-03-05 or 2024-W10.
+spec fn shows_punctuation(text: [u8]) -> Bool {
+  text.has(':') or text is [_, _, _, _, '-', _, _, '-', ..] | [_, _, _, _, '-', 'W', ..]
 }
 
 pub proof fn no_value_slips_past_a_profile(text: Str, permitted: Profile) {

@@ -10,7 +10,7 @@ import ./src/fraction
 import ./src/interval
 import ./src/interval_end { read_end }
 import ./src/problem
-import ./src/profile { check_forms, is_permitted }
+import ./src/profile { are_in_one_style, check_forms, check_styles, is_permitted }
 import ./src/spelling { spells }
 import ./src/syntax { Written }
 import ./src/timestamp
@@ -102,6 +102,7 @@ pub fn parse_interval(text: Str, permitted: Profile = unambiguous) -> Interval f
         succeeds
           == (is_acceptable(start, permitted)
             and is_acceptable(end, permitted)
+            and (permitted.permits(:mixed_styles) or are_in_one_style(start, end))
             and are_in_order(timestamp.resolve(start), timestamp.resolve(end)))
       }
     }
@@ -123,8 +124,12 @@ pub fn parse_interval(text: Str, permitted: Profile = unambiguous) -> Interval f
   end = read_end(end_text, start)
   end_stamp = timestamp.resolve(end)
 
+  // These are the ends that the claim about `not_permitted` asks for.
+  prove spells_interval(text, start, end) and timestamp.is_real(start) and timestamp.is_real(end)
+
   check_forms(start, permitted)
   check_forms(end, permitted)
+  check_styles(start, end, permitted)
   interval.between(start_stamp, end_stamp)
 }
 

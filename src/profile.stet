@@ -42,6 +42,28 @@ pub spec fn is_permitted(written: Written, profile: Profile) -> Bool {
   }
 }
 
+// Each end may keep to one style, and the interval still have both.
+pub fn check_styles(start: Written, end: Written, profile: Profile) fails Problem {
+  claim succeeds == (profile.permits(:mixed_styles) or are_in_one_style(start, end))
+
+  has_compact = has_style(start, :compact) or has_style(end, :compact)
+  has_punctuated = has_style(start, :punctuated) or has_style(end, :punctuated)
+  if has_compact and has_punctuated and not profile.permits(:mixed_styles) {
+    fail :not_permitted(:mixed_styles)
+  }
+}
+
+pub spec fn are_in_one_style(start: Written, end: Written) -> Bool {
+  (fits_style(start, :compact) and fits_style(end, :compact))
+    or (fits_style(start, :punctuated) and fits_style(end, :punctuated))
+}
+
+pub spec fn fits_style(written: Written, style: Style) -> Bool {
+  clock_style = written.time?.clock.style else :either
+  offset_style = written.time?.offset?.size?.style else :either
+  every used in [written.date.style, clock_style, offset_style] { used == style or used is :either }
+}
+
 fn has_form(written: Written, form: Form) -> Bool {
   Written { date, time, borrowed } = written
   match form {

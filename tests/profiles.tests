@@ -85,7 +85,7 @@ test end_forms {
   "2024-03-05T09:00Z", "45.5"          => "minute_fraction shortened_end end_without_hour"
   "2024-03-05T09:00:00", "60"          => "leap_second shortened_end end_without_hour"
   "2024-03-05T09+01:00", "20240306T11" => "compact mixed_styles shortened_end"
-  "2024-03-05T09:00", "20240306T1130"  => "compact"
+  "2024-03-05T09:00", "20240306T1130"  => "compact mixed_styles"
 }
 
 test "an end that leaves out the hour keeps its own style" {
@@ -115,6 +115,47 @@ test "an end that's written in full needs the forms that it would need alone" {
 test "a part with one field fits either style" {
   expect parse("20240305T09+01", unambiguous.without([:punctuated])) succeeds
   expect parse("2024-03-05T09+01", unambiguous.without([:compact])) succeeds
+}
+
+test "ISO 8601 asks for one style in a whole interval" {
+  mixed = each("2024-03-05/20240306", "20240305T0900Z/2024-03-05T11:30Z")
+  expect parse_interval(mixed, iso_8601) fails :not_permitted(:mixed_styles)
+  expect parse_interval(mixed) succeeds
+  expect parse_interval(each("2024-03/20240401", "2024-03-05/2024-W10-3"), iso_8601) succeeds
+}
+
+test "two ends are a mix exactly when one is compact and the other is punctuated" {
+  // Each of these follows a year.
+  tails = ["-03-05", "-W10", "-W10-2", "-065", "-03-05T09Z", "-065T09+01", "-W10-2T09:30+01:00"]
+  (start, end) = ("2024{each(tails)}", "2025{each(tails)}")
+  for text in ["{start}/{compact(end)}", "{compact(start)}/{end}"] {
+    expect parse_interval(text, iso_8601) fails :not_permitted(:mixed_styles)
+    expect parse_interval(text, iso_8601.allowing([:mixed_styles])) succeeds
+  }
+
+  for text in ["{start}/{end}", "{compact(start)}/{compact(end)}"] {
+    expect parse_interval(text, iso_8601) succeeds
+  }
+}
+
+fn compact(text: Str) -> Text { text.replace("-", "").replace(":", "") }
+
+test "a year or a month goes with an end in either style" {
+  day = each("2024-065", "2024065")
+  expect parse_interval("{each("2024", "2024-03")}/{day}", iso_8601) succeeds
+  expect parse_interval("{day}/{each("2025", "2024-04")}", iso_8601) succeeds
+}
+
+test "a mix between the ends is reported after each end's own problems, and before their order" {
+  expect parse_interval("2024-03-05/20240230", iso_8601) fails :out_of_range(:day)
+  expect parse_interval(
+    each("2024-03-05 09/20240306", "2024-03-05/20240306 09"),
+    iso_8601,
+  ) fails :not_permitted(:space_separator)
+  expect parse_interval(
+    each("2024-03-06/20240305", "2024-03-05T09/20240306T09Z"),
+    iso_8601,
+  ) fails :not_permitted(:mixed_styles)
 }
 
 test "ISO 8601 refuses the ways in which feeds depart from it" {
