@@ -244,6 +244,18 @@ spec fn shows_punctuation(text: [u8]) -> Bool {
   text.has(':') or text is [_, _, _, _, '-', _, _, '-', ..] | [_, _, _, _, '-', 'W', ..]
 }
 
+pub proof fn no_leap_second_is_in_mid_month(text: Str, permitted: Profile) {
+  claim if parse(text, permitted) returns stamp { not is_mid_month_leap_second(stamp) }
+  claim if parse_interval(text, permitted) returns interval {
+    not is_mid_month_leap_second(interval.start) and not is_mid_month_leap_second(interval.end)
+  }
+}
+
+spec fn is_mid_month_leap_second(stamp: Timestamp) -> Bool {
+  Date { year, month, day } = stamp.date
+  stamp.time?.second == 60 and 1 < day < time.days_in_month(year, month)
+}
+
 pub proof fn no_value_slips_past_a_profile(text: Str, permitted: Profile) {
   claim if parse(text, permitted) returns stamp { is_value_permitted(stamp, permitted) }
   claim if parse_interval(text, permitted) returns interval {

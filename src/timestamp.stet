@@ -179,12 +179,14 @@ fn time_of_day(written: WrittenTime) -> TimeOfDay fails Problem {
 }
 
 // A leap second ends a month in universal time. On a clock whose offset isn't known, that could be
-// the end of any minute.
+// the end of any minute on a month's first or last day, since an offset is less than a day.
 fn can_have_leap_second(date: Date, clock: TimeOfDay, offset: Offset?) -> Bool {
-  ahead = offset else return true
+  is_first_day = date.day == 1
+  is_last_day = date.day == time.days_in_month(date.year, date.month)
+  ahead = offset else return is_first_day or is_last_day
   next_universal_minute = clock.hour * 60 + clock.minute + 1 - ahead
-  (next_universal_minute == 0 and date.day == 1)
-    or (next_universal_minute == 24 * 60 and date.day == time.days_in_month(date.year, date.month))
+  (next_universal_minute == 0 and is_first_day)
+    or (next_universal_minute == 24 * 60 and is_last_day)
 }
 
 fn offset_in_minutes(written: WrittenOffset?) -> Offset? fails Problem {
@@ -316,10 +318,11 @@ spec fn has_real_time(written: Written, day: Date) -> Bool {
 
 // Whether this minute could be the last of a month in universal time.
 spec fn may_end_month(written: WrittenTime, day: Date) -> Bool {
-  offset = written.offset else return true
+  last_day = time.days_in_month(day.year, day.month)
+  offset = written.offset else return day.day == 1 or day.day == last_day
   hours = (day.day - 1) * 24 + written.clock.hour
   minutes_into_month = hours * 60 + written.clock.minute + 1 - minutes_ahead(offset)
-  minutes_into_month == 0 or minutes_into_month == time.days_in_month(day.year, day.month) * 24 * 60
+  minutes_into_month == 0 or minutes_into_month == last_day * 24 * 60
 }
 
 // Whether a starts before b. Offsets count only if both have one.

@@ -44,6 +44,17 @@ test "a start with no offset doesn't get one from its end" {
   expect parse_interval("2024-03-05T09:00/2024-03-05T11:30Z") fails :offset_on_one_end
 }
 
+test "with no offset, either end may have the second 60 only on a month's first or last day" {
+  text = each(
+    "2024-03-05T09:00:00/09:30:60",
+    "2024-03-05T09:00:00/60",
+    "2024-03-01T09:00:00/02T09:30:60",
+    "2024-03-05T09:30:60/2024-03-31",
+  )
+  expect parse_interval(text) fails :out_of_range(:second)
+  expect shown("2024-03-01T09:30:60/31T09:30:60") == "2024-03-01T09:30:60/2024-03-31T09:30:60"
+}
+
 test "the profile applies to both ends" {
   expect parse_interval("2024-03-05T09:00:00Z/2024-03-05T11:30:00Z", rfc_3339) succeeds
   expect parse_interval("2024-065T09:00:00Z/2024-03-05T11:30:00Z", rfc_3339) fails :not_permitted(

@@ -83,7 +83,7 @@ test end_forms {
   "2024-03-05T09:00", "11:30,5"        => "minute_fraction decimal_comma shortened_end"
   "2024-03-05T09:00", "45"             => "shortened_end end_without_hour"
   "2024-03-05T09:00Z", "45.5"          => "minute_fraction shortened_end end_without_hour"
-  "2024-03-05T09:00:00", "60"          => "leap_second shortened_end end_without_hour"
+  "2024-03-31T09:00:00", "60"          => "leap_second shortened_end end_without_hour"
   "2024-03-05T09+01:00", "20240306T11" => "compact mixed_styles shortened_end"
   "2024-03-05T09:00", "20240306T1130"  => "compact mixed_styles"
 }

@@ -1,4 +1,4 @@
-import timestamps { parse }
+import timestamps { parse, rfc_3339, unambiguous }
 
 fn shown(text: Str) -> Text { "{parse(text)}" }
 
@@ -101,6 +101,9 @@ test "a leap second is kept as it was written" {
     "2016-12-31T15:59:60.5-08:00",
     "2017-01-01T05:29:60+05:30",
     "2017-01-01T00:59:60",
+    "2023-02-28T23:59:60",
+    "2024-02-29T18:59:60",
+    "2017-01-01T05:29:60",
   )
   expect shown(text) == text
 }
@@ -113,4 +116,15 @@ test "a leap second has to end a month in universal time" {
     "2016-12-31T00:59:60+01:00",
   )
   expect parse(text) fails :out_of_range(:second)
+}
+
+test "with no offset, the second 60 is refused in the middle of a month" {
+  text = each("2024-03-05T09:30:60", "2024-02-28T23:59:60", "2024-03-02T00:00:60.5")
+  expect parse(text, each(unambiguous, rfc_3339)) fails :out_of_range(:second)
+}
+
+test "the second 60 goes by the day of the month, however the day is spelled" {
+  expect shown("{each("2024-060", "2024-W09-4")}T09:30:60") == "2024-02-29T09:30:60"
+  expect shown("{each("2024061", "2024W095")}T093060") == "2024-03-01T09:30:60"
+  expect parse("{each("2024-059", "2024-062", "2025-W01-1")}T09:30:60") fails :out_of_range(:second)
 }
