@@ -14,6 +14,10 @@ None.
 8. An end written as `NN-NN` or `NNNN-NN`, where N is a digit, never comes back with a time, unless my start's offset is written like `-05`.
 9. If my profile lacks `mixed_styles`, I never get an interval that has both compact and punctuated form.
 10. I never get the second 60 on a day that is neither the first nor the last of its month.
+11. If my duration has no years or months, my interval is exactly that long, to the last digit.
+12. An interval's length is never negative.
+
+Rules 1 to 10 also hold for durations and worked-out ends. Taking a month's last day isn't rolling over.
 
 ## Other rules
 - Nothing is trimmed, so a space before or after a text is refused.
@@ -35,5 +39,9 @@ None.
 - A space straight after the `/` stands for a T only if what follows would be the same time without it. So `2024-03-05/ 11:30` is read, and `2024-03-05/ 07`, `T09Z/ 12-20`, `T09:00/ 15` and `T09:00:00/ 11:30` fail with `malformed_date`.
 - An end with a time gets the start's offset unless it has its own. If the start has a time but no offset, an end with an offset is refused.
 - If one end has no time, the two are compared as they were written, and the other's offset isn't applied.
-- The profile judges each end by itself, after the end has been filled in. Borrowing only the offset counts as a shortened end. A clock that leaves out the hour has the style of the fields that it gives, or the start's if it gives just one.
+- The profile judges each written end by itself, after the end has been filled in. Borrowing only the offset counts as a shortened end. A clock that leaves out the hour has the style of the fields that it gives, or the start's if it gives just one.
 - An interval also uses `mixed_styles` if one end has compact form and the other has punctuated form. That's reported after any problem that either end has by itself, and before `offset_on_one_end` and `ends_before_start`. `2024`, `2024-03`, `T09`, `Z` and `+01` go with both styles.
+- If both sides of an interval begin with `P`, the left one is the duration, and the right one is read as a timestamp.
+- In an interval with a duration, the profile is asked about the left side, then the right side, and then the worked-out end. Of a duration's own forms, `duration` is reported first.
+- A duration's units need no forms of their own. So `P2W` doesn't need `week_date`, and `PT1H` alone doesn't need `hour_precision`.
+- The limit of 999999999999 is on each number as it's written, and not on their total. So `P999999999999W` is accepted, and prints with more days than can be read back.
