@@ -24,7 +24,7 @@ spec fn is_in_iso_8601(form: Form) -> Bool {
     :hour_precision | :minute_precision | :second_precision => true
     :hour_fraction | :minute_fraction | :second_fraction | :decimal_comma => true
     :time_without_offset | :z_offset | :numeric_offset | :hour_offset => true
-    :end_of_day | :leap_second | :shortened_end | :end_without_hour => true
+    :end_of_day | :leap_second | :shortened_end | :end_without_hour | :duration => true
     :mixed_styles | :negative_zero_offset | :space_separator | :lower_case => false
   }
 }
@@ -38,7 +38,7 @@ spec fn is_in_rfc_3339(form: Form) -> Bool {
     :year_precision | :month_precision | :week_precision | :day_precision => false
     :hour_precision | :minute_precision | :hour_fraction | :minute_fraction => false
     :decimal_comma | :time_without_offset | :hour_offset | :space_separator | :end_of_day => false
-    :shortened_end | :end_without_hour => false
+    :shortened_end | :end_without_hour | :duration => false
   }
 }
 

@@ -1,22 +1,27 @@
-// Reads calendar, week and day-of-year timestamps, and intervals between them.
+// Reads calendar, week and day-of-year timestamps, durations and intervals.
 
 pub module
 
 must not panic
 
+import ./src/duration
+import ./src/duration_syntax { read_duration }
 import ./src/end_spelling { spells_interval }
 import ./src/form
 import ./src/fraction
 import ./src/interval
 import ./src/interval_end { read_end }
 import ./src/problem
-import ./src/profile { are_in_one_style, check_forms, check_styles, is_permitted }
+import ./src/profile {
+  are_in_one_style, check_duration_forms, check_forms, check_styles, is_permitted,
+}
 import ./src/spelling { spells }
 import ./src/syntax { Written }
 import ./src/timestamp
 
 pub type Timestamp = timestamp.Timestamp
 pub type Interval = interval.Interval
+pub type Duration = duration.Duration
 pub type Precision = timestamp.Precision
 pub type TimeOfDay = timestamp.TimeOfDay
 pub type Second = timestamp.Second
@@ -73,6 +78,17 @@ pub fn parse(text: Str, permitted: Profile = unambiguous) -> Timestamp fails Pro
   stamp = timestamp.resolve(written)
   check_forms(written, permitted)
   stamp
+}
+
+// Reads a duration such as P1Y2M3D, PT1H30M, PT0.5S or P2W.
+pub fn parse_duration(text: Str, permitted: Profile = unambiguous) -> Duration fails Problem {
+  claim never panics
+  claim terminates
+
+  written = read_duration(text)
+  span = duration.resolve(written)
+  check_duration_forms(written, permitted)
+  span
 }
 
 // Reads two timestamps with a / between them. The end may leave out its leading fields and its

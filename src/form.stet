@@ -35,4 +35,6 @@ pub table Form         | description: Str {
 
   shortened_end        | "an end that borrows from its start, as in 2024-03-05/07"
   end_without_hour     | "an end with no T and fewer fields than the start's time, as in T09:00/45"
+
+  duration             | "a duration, as in PT1H30M"
 }

@@ -74,6 +74,11 @@ internal fn Fraction.in_seconds(self, unit: SecondsInUnit) -> (Int, Fraction) {
   (carry, Fraction { digits })
 }
 
+internal fn Fraction.without_trailing_zeros(self) -> Fraction {
+  last = @digits.find_last_where(digit => digit != 0) else return Fraction {}
+  Fraction { digits: @digits[..last + 1] }
+}
+
 // The number that the digits spell. A fraction's value is this, divided by 10 for each digit.
 pub spec fn numerator(digits: [Digit]) -> Int {
   claim 0 <= result < ten_to(digits.size)

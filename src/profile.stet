@@ -1,5 +1,6 @@
 // Decides which forms a text uses, and whether its reader permits them.
 
+import ./duration_syntax { WrittenDuration }
 import ./form { Form }
 import ./problem { Problem }
 import ./syntax { Style, Unit, Written, WrittenOffset }
@@ -101,6 +102,8 @@ fn has_form(written: Written, form: Form) -> Bool {
 
     :shortened_end => borrowed is not :nothing
     :end_without_hour => borrowed is :hour
+
+    :duration => false
   }
 }
 
@@ -116,4 +119,22 @@ fn has_fraction_of(written: Written, unit: Unit) -> Bool {
 
 fn is_negative_zero(offset: WrittenOffset) -> Bool {
   offset.mark == '-' and offset.size is some(size) and size.hour == 0 and size.minute == 0
+}
+
+pub fn check_duration_forms(written: WrittenDuration, profile: Profile) fails Problem {
+  check_form(:duration, profile)
+  if written.time is some(time) and time.decimals() is some(decimals) {
+    check_form(fraction_form(time.last_unit()), profile)
+    if decimals.mark == ',' { check_form(:decimal_comma, profile) }
+  }
+}
+
+fn check_form(form: Form, profile: Profile) fails Problem {
+  if not profile.permits(form) { fail :not_permitted(form) }
+}
+
+table fraction_form(unit: Unit) -> Form {
+  :hour   => :hour_fraction
+  :minute => :minute_fraction
+  :second => :second_fraction
 }

@@ -7,7 +7,7 @@ import ./problem { Problem }
 import ./spelling { spells, spells_clock, spells_date, spells_decimals, spells_offset, spells_time }
 
 pub const separators = ascii_set("Tt ")
-const decimal_marks = ascii_set(".,")
+pub const decimal_marks = ascii_set(".,")
 const offset_marks = ascii_set("Zz+-")
 
 // Text with just one field, such as the year 2024, fits either style.
@@ -148,7 +148,7 @@ pub fn read_clock(text: [u8]) -> Clockface? {
   }
 }
 
-fn read_decimals(text: [u8]) -> Decimals? fails Problem {
+pub fn read_decimals(text: [u8]) -> Decimals? fails Problem {
   proved require text is [] | ['.' | ',', ..]
   claim if succeeds { spells_decimals(text, result) }
   claim every decimals: Decimals {

@@ -1,0 +1,66 @@
+// The value that a duration is read as, and how it's worked out from what was written.
+
+import ./duration_syntax { Amount, TimeParts, WrittenDuration }
+import ./fraction { Fraction }
+import ./problem { Problem }
+
+const max_whole_number = 999_999_999_999
+
+// Months, days and seconds are kept apart, so PT24H differs from P1D.
+pub type Duration {
+  pub readonly months: Size,
+  pub readonly days: Size,
+  pub readonly seconds: Size,
+  // This is a fraction of a second, with no zeros at its end.
+  pub readonly fraction: Fraction,
+}
+
+Duration is Equal
+
+// Leaves out the parts that are zero. Hours never become days.
+Duration is Shown {
+  fn text(self) -> Text {
+    date = "{part_text(@months / 12, 'Y')}{part_text(@months % 12, 'M')}{part_text(@days, 'D')}"
+    seconds = if @fraction.digits.is_empty() {
+      part_text(@seconds % 60, 'S')
+    } else {
+      "{@seconds % 60}.{@fraction}S"
+    }
+
+    time = "{part_text(@seconds / 3600, 'H')}{part_text(@seconds / 60 % 60, 'M')}{seconds}"
+    if not time.is_empty() {
+      "P{date}T{time}"
+    } else if date.is_empty() {
+      "PT0S"
+    } else {
+      "P{date}"
+    }
+  }
+}
+
+fn part_text(number: Int, letter: Char) -> Text {
+  if number == 0 { "" } else { "{number}{letter}" }
+}
+
+pub fn resolve(written: WrittenDuration) -> Duration fails Problem {
+  date = written.date
+  months = whole_number(date.years) * 12 + whole_number(date.months)
+  days = whole_number(date.weeks) * 7 + whole_number(date.days)
+  time = written.time else return Duration { months, days, seconds: 0, fraction: Fraction {} }
+
+  seconds =
+    whole_number(time.hours) * 3600 + whole_number(time.minutes) * 60 + whole_number(time.seconds)
+  (more_seconds, rest) = time.fraction().in_seconds(time.last_unit().seconds)
+  Duration {
+    months,
+    days,
+    seconds: seconds + more_seconds,
+    fraction: rest.without_trailing_zeros(),
+  }
+}
+
+// A part that was left out counts as 0.
+fn whole_number(part: Amount?) -> Int fails Problem {
+  amount = part else return 0
+  amount.whole.parse_digits_max(10, max_whole_number) else fail :out_of_range(:duration)
+}
