@@ -42,6 +42,10 @@ fn part_text(number: Int, letter: Char) -> Text {
   if number == 0 { "" } else { "{number}{letter}" }
 }
 
+pub fn of_seconds(seconds: Size, rest: Fraction) -> Duration {
+  Duration { months: 0, days: 0, seconds, fraction: rest.without_trailing_zeros() }
+}
+
 pub fn resolve(written: WrittenDuration) -> Duration fails Problem {
   date = written.date
   months = whole_number(date.years) * 12 + whole_number(date.months)

@@ -3,6 +3,7 @@
 
 pub type Digit = u8 where it <= 9
 internal type SecondsInUnit = Int where 1 <= it <= 3600
+internal type Sign = Int where it == 1 or it == -1
 
 // The digits after a decimal point, including any zeros at the end.
 pub data Fraction { digits: List<Digit> = [] }
@@ -69,6 +70,21 @@ internal fn Fraction.in_seconds(self, unit: SecondsInUnit) -> (Int, Fraction) {
     product = Int(@digits[at]) * unit + carry
     digits[at] = u8(product % 10)
     carry = product / 10
+  }
+
+  (carry, Fraction { digits })
+}
+
+// Adds the other fraction, or with the sign -1 subtracts it. Returns a whole number, which is -1, 0
+// or 1, and a fraction with this many places.
+internal fn Fraction.plus(self, sign: Sign, other: Fraction, places: Size) -> (Int, Fraction) {
+  proved require places >= @digits.size and places >= other.digits.size
+
+  var digits = List.filled(places, Digit(0)), carry = 0
+  for at in reverse 0..places {
+    sum = Int(@digit(at)) + sign * other.digit(at) + carry
+    digits[at] = u8(sum.floor_mod(10))
+    carry = sum.floor_div(10)
   }
 
   (carry, Fraction { digits })

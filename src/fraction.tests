@@ -25,6 +25,18 @@ test "it agrees with multiplying big integers" (fraction: Fraction, unit: Second
   expect number("{whole}{rest}") == number("0{fraction}").mul(Nat.from_u64(u64(unit)))
 }
 
+test "it agrees with adding and subtracting big integers" (a: Fraction, b: Fraction, spare: u8) {
+  places = max(a.digits.size, b.digits.size) + spare
+  (a_digits, b_digits) = ("{a}".pad_end(places, '0'), "{b}".pad_end(places, '0'))
+
+  (carry, sum) = a.plus(1, b, places)
+  expect number("{carry}{sum}") == number("0{a_digits}").add(number("0{b_digits}"))
+
+  // Both sides have 1 added, so that neither is negative.
+  (borrow, difference) = a.plus(-1, b, places)
+  expect number("{1 + borrow}{difference}").add(number("0{b_digits}")) == number("1{a_digits}")
+}
+
 test "a long run of zeros keeps its length" {
   expect seconds("0".repeat(5000), 1) == "0.{"0".repeat(5000)}"
 }

@@ -1,7 +1,10 @@
 // The value that a timestamp is read as, and how it's worked out from what was written.
 
+part counting
+
 import time { Date, Offset }
 import ./calendar { DateFields }
+import ./duration { Duration }
 import ./fraction { Fraction, is_less, numerator, ten_to, whole_millionths }
 import ./problem { Problem }
 import ./syntax { Written, WrittenOffset, WrittenTime }
@@ -80,14 +83,17 @@ pub fn Timestamp.is_before(self, other: Timestamp) -> Bool? {
 pub fn starts_before(a: Timestamp, b: Timestamp) -> Bool {
   claim result == is_earlier(a, b)
 
-  var minutes_apart = b.local_minute() - a.local_minute()
-  if a.offset is some(offset_a) and b.offset is some(offset_b) {
-    minutes_apart += offset_a - offset_b
-  }
-
+  minutes_apart = minutes_between(a, b)
   if minutes_apart != 0 { return minutes_apart > 0 }
   if a.second() != b.second() { return a.second() < b.second() }
   a.fraction().is_less_than(b.fraction())
+}
+
+// From the minute that a is in to the minute that b is in.
+fn minutes_between(a: Timestamp, b: Timestamp) -> Int {
+  var minutes = b.local_minute() - a.local_minute()
+  if a.offset is some(offset_a) and b.offset is some(offset_b) { minutes += offset_a - offset_b }
+  minutes
 }
 
 // The whole minutes since the start of 1970, on the writer's clock.

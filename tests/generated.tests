@@ -2,7 +2,7 @@
 // Nothing here calls the package to find out what to expect.
 
 import time { Date }
-import timestamps { Form, Profile, parse, parse_interval }
+import timestamps { Duration, Form, Profile, parse, parse_interval }
 
 const everything: Profile = Profile.of(Form.all)
 
@@ -87,6 +87,26 @@ test "an interval is refused exactly when it's reversed" (
   } else {
     expect parse_interval("{start_text}/{end_text}").end == parse(end_text)
   }
+}
+
+fn micros_of(span: Duration) -> Int {
+  expect span.months == 0 and span.days == 0 and span.fraction.digits.size <= 6
+  span.seconds * 1_000_000 + span.fraction.millionths()
+}
+
+test "an interval's length is the time between its ends" (
+  samples: (Sample, Sample),
+  spellings: (Spelling, Spelling),
+  offsets: (time.Offset, time.Offset),
+) {
+  a = fields(samples.0, spellings.0).join("") + offset_text(offsets.0)
+  b = fields(samples.1, spellings.1).join("") + offset_text(offsets.1)
+  apart = micros(samples.1, spellings.1)
+    - micros(samples.0, spellings.0)
+    + (offsets.0 - offsets.1) * 60_000_000
+
+  text = if apart < 0 { "{b}/{a}" } else { "{a}/{b}" }
+  expect micros_of(parse_interval(text).length()) == apart.abs()
 }
 
 test "leaving out the fields that the ends share changes nothing" (
