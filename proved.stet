@@ -274,7 +274,10 @@ pub proof fn no_value_slips_past_a_profile(text: Str, permitted: Profile) {
 
 pub proof fn no_mark_slips_past_a_profile(text: Str, permitted: Profile) {
   claim if parse(text, permitted) succeeds { are_bytes_permitted(text, permitted) }
-  claim if parse_interval(text, permitted) succeeds { are_bytes_permitted(text, permitted) }
+  claim if parse_interval(text, permitted) succeeds and text.cut('/') is (before, some(after)) {
+    (before.bytes is ['P', ..] or are_bytes_permitted(before, permitted))
+      and (after.bytes is ['P', ..] or are_bytes_permitted(after, permitted))
+  }
 
   if text.cut('/') is (before, some(after)) {
     prove every start: Written {

@@ -5,7 +5,7 @@ pub module
 must not panic
 
 import ./src/duration
-import ./src/duration_syntax { read_duration }
+import ./src/duration_syntax { is_duration, read_duration }
 import ./src/end_spelling { spells_interval }
 import ./src/form
 import ./src/fraction
@@ -13,11 +13,12 @@ import ./src/interval
 import ./src/interval_end { read_end }
 import ./src/problem
 import ./src/profile {
-  are_in_one_style, check_duration_forms, check_forms, check_styles, is_permitted,
+  are_in_one_style, check_duration_forms, check_forms, check_styles, check_worked_out_forms,
+  is_permitted,
 }
 import ./src/spelling { spells }
 import ./src/syntax { Written }
-import ./src/timestamp
+import ./src/timestamp { count_from, last_unit }
 
 pub type Timestamp = timestamp.Timestamp
 pub type Interval = interval.Interval
@@ -92,17 +93,20 @@ pub fn parse_duration(text: Str, permitted: Profile = unambiguous) -> Duration f
 }
 
 // Reads two timestamps with a / between them. The end may leave out its leading fields and its
-// offset, and then has the start's.
+// offset, and then has the start's. Either one may be a duration instead, and is then worked out.
 pub fn parse_interval(text: Str, permitted: Profile = unambiguous) -> Interval fails Problem {
   claim never panics
   claim terminates
-  claim if succeeds {
+  claim if succeeds and not has_duration(text) {
     any start: Written {
       any end: Written { spells_interval(text, start, end) }
     }
   }
 
-  claim if succeeds { result.start == parse(text.cut('/').0, permitted) }
+  claim if succeeds and not is_duration(text.cut('/').0) {
+    result.start == parse(text.cut('/').0, permitted)
+  }
+
   claim every start: Written {
     every end: Written {
       if succeeds and spells_interval(text, start, end) {
@@ -125,7 +129,7 @@ pub fn parse_interval(text: Str, permitted: Profile = unambiguous) -> Interval f
   }
 
   // The profile is blamed only if both ends are well formed, and exist.
-  claim if fails :not_permitted(_) {
+  claim if fails :not_permitted(_) and not has_duration(text) {
     any start: Written {
       any end: Written {
         spells_interval(text, start, end) and timestamp.is_real(start) and timestamp.is_real(end)
@@ -135,6 +139,14 @@ pub fn parse_interval(text: Str, permitted: Profile = unambiguous) -> Interval f
 
   (start_text, after_slash) = text.cut('/')
   end_text = after_slash else fail :missing_slash
+  if is_duration(start_text) {
+    return parse_duration_and_end(start_text, end_text, permitted)
+  }
+
+  if is_duration(end_text) {
+    return parse_start_and_duration(start_text, end_text, permitted)
+  }
+
   start = syntax.read_timestamp(start_text)
   start_stamp = timestamp.resolve(start)
   end = read_end(end_text, start)
@@ -148,6 +160,36 @@ pub fn parse_interval(text: Str, permitted: Profile = unambiguous) -> Interval f
   check_styles(start, end, permitted)
   interval.between(start_stamp, end_stamp)
 }
+
+fn parse_start_and_duration(start_text: Str, duration_text: Str, permitted: Profile) -> Interval
+    fails Problem {
+  written_start = syntax.read_timestamp(start_text)
+  start = timestamp.resolve(written_start)
+  written = read_duration(duration_text)
+  span = duration.resolve(written)
+  end = count_from(start, :forwards, span, last_unit(written), written.decimal_places())
+
+  check_forms(written_start, permitted)
+  check_duration_forms(written, permitted)
+  check_worked_out_forms(end, permitted)
+  interval.between(start, end)
+}
+
+fn parse_duration_and_end(duration_text: Str, end_text: Str, permitted: Profile) -> Interval
+    fails Problem {
+  written = read_duration(duration_text)
+  span = duration.resolve(written)
+  written_end = syntax.read_timestamp(end_text)
+  end = timestamp.resolve(written_end)
+  start = count_from(end, :backwards, span, last_unit(written), written.decimal_places())
+
+  check_duration_forms(written, permitted)
+  check_forms(written_end, permitted)
+  check_worked_out_forms(start, permitted)
+  interval.between(start, end)
+}
+
+spec fn has_duration(text: [u8]) -> Bool { text.cut('/') is (['P', ..], _) | (_, some(['P', ..])) }
 
 spec fn is_acceptable(written: Written, permitted: Profile) -> Bool {
   timestamp.is_real(written) and is_permitted(written, permitted)

@@ -1,6 +1,13 @@
-// Counts the time between two timestamps.
+// Counts the time between two timestamps, and counts a duration from one.
 
 part of timestamp
+
+pub table Direction | sign: Sign {
+  forwards          | 1
+  backwards         | -1
+}
+
+const seconds_in_day = 24 * 3600
 
 // From where one begins to where the other does. Offsets count only if both have one.
 pub fn time_between(start: Timestamp, end: Timestamp) -> Duration {
@@ -14,4 +21,63 @@ pub fn time_between(start: Timestamp, end: Timestamp) -> Duration {
   (carry, rest) = end_fraction.plus(-1, start_fraction, places)
   seconds = minutes_between(start, end) * 60 + end.second() - start.second()
   duration.of_seconds(seconds + carry, rest)
+}
+
+// Works out the other end of an interval. The duration was written with this last unit, and this
+// many decimal places.
+pub fn count_from(
+  stamp: Timestamp,
+  direction: Direction,
+  span: Duration,
+  unit: Precision,
+  places: Size,
+) -> Timestamp fails Problem {
+  proved require places >= span.fraction.digits.size
+
+  if has_clock(unit) and stamp.precision is :year | :month | :week { fail :time_without_day }
+  if stamp.second() == 60 { fail :out_of_range(:second) }
+
+  sign = direction.sign
+  (carry, rest) = stamp.fraction().plus(sign, span.fraction, max(stamp.decimal_places(), places))
+  seconds = stamp.second_of_day() + sign * span.seconds + carry
+
+  // If the month that's reached lacks the day, this takes its last day.
+  after_months = stamp.date.plus_months(sign * span.months) else fail :out_of_range(:year)
+  date = after_months.plus_days(sign * span.days + seconds.floor_div(seconds_in_day))
+    else fail :out_of_range(:year)
+
+  precision = finer(stamp.precision, unit)
+  if not has_clock(precision) {
+    return Timestamp { date, time: none, offset: none, precision }
+  }
+
+  second = seconds.floor_mod(seconds_in_day)
+  clock = TimeOfDay {
+    hour: second / 3600,
+    minute: second / 60 % 60,
+    second: second % 60,
+    fraction: rest,
+  }
+
+  Timestamp { date, time: clock, offset: stamp.offset, precision }
+}
+
+pub fn last_unit(written: WrittenDuration) -> Precision {
+  if written.time is some(parts) { return clock_precision(parts.last_unit()) }
+  if written.date.days is not none { return :day }
+  if written.date.weeks is not none { return :week }
+  if written.date.months is not none { :month } else { :year }
+}
+
+fn finer(a: Precision, b: Precision) -> Precision {
+  // Weeks don't line up with years or months.
+  if (a, b) is (:week, :year | :month) | (:year | :month, :week) { return :day }
+  if Int(a) > Int(b) { a } else { b }
+}
+
+fn has_clock(precision: Precision) -> Bool { precision is :hour | :minute | :second }
+
+fn Timestamp.second_of_day(self) -> Int {
+  clock = @time else return 0
+  clock.hour * 3600 + clock.minute * 60 + clock.second
 }

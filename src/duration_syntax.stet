@@ -29,6 +29,10 @@ pub fn TimeParts.decimals(self) -> Decimals? {
 
 pub fn TimeParts.fraction(self) -> Fraction { @decimals()?.fraction else Fraction {} }
 
+pub fn WrittenDuration.decimal_places(self) -> Size {
+  @time?.decimals()?.fraction.digits.size else 0
+}
+
 pub fn is_duration(text: [u8]) -> Bool { text is ['P', ..] }
 
 pub fn read_duration(text: [u8]) -> WrittenDuration fails Problem {

@@ -4,6 +4,7 @@ import ./duration_syntax { WrittenDuration }
 import ./form { Form }
 import ./problem { Problem }
 import ./syntax { Style, Unit, Written, WrittenOffset }
+import ./timestamp { Precision, Timestamp, last_unit }
 
 pub data Profile { forms: Set<Form> }
 
@@ -123,9 +124,25 @@ fn is_negative_zero(offset: WrittenOffset) -> Bool {
 
 pub fn check_duration_forms(written: WrittenDuration, profile: Profile) fails Problem {
   check_form(:duration, profile)
-  if written.time is some(time) and time.decimals() is some(decimals) {
-    check_form(fraction_form(time.last_unit()), profile)
+  if written.time?.decimals() is some(decimals) {
+    check_fraction_form(last_unit(written), profile)
     if decimals.mark == ',' { check_form(:decimal_comma, profile) }
+  }
+}
+
+// An end that was worked out from a duration has no spelling, so only its value needs forms.
+pub fn check_worked_out_forms(stamp: Timestamp, profile: Profile) fails Problem {
+  check_form(precision_form(stamp.precision), profile)
+  if stamp.decimal_places() > 0 { check_fraction_form(stamp.precision, profile) }
+  if stamp.time is not none and stamp.offset is none { check_form(:time_without_offset, profile) }
+}
+
+fn check_fraction_form(unit: Precision, profile: Profile) fails Problem {
+  match unit {
+    :year | :month | :week | :day => {}
+    :hour => check_form(:hour_fraction, profile)
+    :minute => check_form(:minute_fraction, profile)
+    :second => check_form(:second_fraction, profile)
   }
 }
 
@@ -133,8 +150,12 @@ fn check_form(form: Form, profile: Profile) fails Problem {
   if not profile.permits(form) { fail :not_permitted(form) }
 }
 
-table fraction_form(unit: Unit) -> Form {
-  :hour   => :hour_fraction
-  :minute => :minute_fraction
-  :second => :second_fraction
+table precision_form(precision: Precision) -> Form {
+  :year   => :year_precision
+  :month  => :month_precision
+  :week   => :week_precision
+  :day    => :day_precision
+  :hour   => :hour_precision
+  :minute => :minute_precision
+  :second => :second_precision
 }

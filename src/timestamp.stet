@@ -5,9 +5,10 @@ part counting
 import time { Date, Offset }
 import ./calendar { DateFields }
 import ./duration { Duration }
-import ./fraction { Fraction, is_less, numerator, ten_to, whole_millionths }
+import ./duration_syntax { WrittenDuration }
+import ./fraction { Fraction, Sign, is_less, numerator, ten_to, whole_millionths }
 import ./problem { Problem }
-import ./syntax { Written, WrittenOffset, WrittenTime }
+import ./syntax { Unit, Written, WrittenOffset, WrittenTime }
 
 // The smallest unit that was written. An hour, a minute or a second may also have decimal places.
 pub type Precision = year | month | week | day | hour | minute | second
@@ -206,11 +207,13 @@ fn offset_in_minutes(written: WrittenOffset?) -> Offset? fails Problem {
 
 fn precision_of(written: Written) -> Precision {
   written_time = written.time else return date_precision(written.date.fields)
-  match written_time.clock.last {
-    :hour => :hour
-    :minute => :minute
-    :second => :second
-  }
+  clock_precision(written_time.clock.last)
+}
+
+table clock_precision(unit: Unit) -> Precision {
+  :hour   => :hour
+  :minute => :minute
+  :second => :second
 }
 
 table date_precision(fields: DateFields) -> Precision {

@@ -1,4 +1,6 @@
-import timestamps { Form, Problem, Profile, iso_8601, parse, parse_duration, rfc_3339, unambiguous }
+import timestamps {
+  Form, Problem, Profile, iso_8601, parse, parse_duration, parse_interval, rfc_3339, unambiguous,
+}
 
 // The months, the days, the seconds and the fraction's digits.
 fn parts(text: Str) -> (Int, Int, Int, Text) {
@@ -51,7 +53,9 @@ const malformed: List<Text> = [
 ]
 
 test "anything else is malformed" {
-  expect parse_duration(each(malformed)) fails :malformed_duration
+  text = each(malformed)
+  expect parse_duration(text) fails :malformed_duration
+  expect parse_interval("2024-03-05/{text}") fails :malformed_duration
 }
 
 test "a duration begins with a P, and isn't a timestamp" {

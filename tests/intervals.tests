@@ -68,7 +68,7 @@ test "the profile applies to both ends" {
 test "an interval has exactly two ends" {
   expect parse_interval("2024-03-05") fails :missing_slash
   expect parse_interval(
-    each("/", "2024-03-05/", "/2024-03-05", "2024/2025/2026", "2024-03-05/P1D")
+    each("/", "2024-03-05/", "/2024-03-05", "2024/2025/2026", "P1D/2024/2025")
   ) fails :malformed_date
 }
 

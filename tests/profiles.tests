@@ -227,5 +227,6 @@ test "a time that doesn't exist isn't blamed on the profile" {
 test "an end that's malformed or doesn't exist isn't blamed on the start's form" {
   expect parse_interval("2023-02-27/2023-02-30", rfc_3339) fails :out_of_range(:day)
   expect parse_interval("2024-03-05 09:00/25:00", iso_8601) fails :out_of_range(:hour)
-  expect parse_interval("2024-03-05 09:00/P1D", iso_8601) fails :malformed_date
+  expect parse_interval("2024-03-05 09:00/1D", iso_8601) fails :malformed_date
+  expect parse_interval("2024-03-05 09:00/P1X", iso_8601) fails :malformed_duration
 }
