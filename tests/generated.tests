@@ -109,6 +109,69 @@ test "an interval's length is the time between its ends" (
   expect micros_of(parse_interval(text).length()) == apart.abs()
 }
 
+data Span { months: u8, days: u8, clock: [u16; 3], clock_fields: FieldCount, fraction: Millionths? }
+
+fn span_text(span: Span) -> Text {
+  var text = "P{span.months / 12}Y{span.months % 12}M{span.days}DT"
+  for i in 0..span.clock_fields {
+    text.add("{span.clock[i]}")
+    if i == span.clock_fields - 1 and span.fraction is some(fraction) {
+      text.add(".{fraction.zero_pad(6)}")
+    }
+
+    text.push("HMS"[i])
+  }
+
+  text
+}
+
+// This leaves out the months.
+fn span_micros(span: Span) -> Int {
+  units = [3600, 60, 1]
+  var seconds = Int(span.days) * 86_400
+  for i in 0..span.clock_fields { seconds += span.clock[i] * units[i] }
+  seconds * 1_000_000 + (span.fraction else 0) * units[span.clock_fields - 1]
+}
+
+// Walks a day at a time into the right month, and then toward the right day while that month lasts.
+fn walk_months(from: Int, months: Int, step: Int) -> Int {
+  var day = from
+  for _ in 0..months {
+    month = Date.from_day_number(day).month
+    while Date.from_day_number(day).month == month { day += step }
+  }
+
+  wanted = Date.from_day_number(from).day
+  while Date.from_day_number(day).day > wanted { day -= 1 }
+  while 1 < Date.from_day_number(day + 1).day <= wanted { day += 1 }
+  day
+}
+
+test "a worked-out end is where a walk through the calendar ends" (
+  sample: Sample,
+  spelling: Spelling,
+  offset: time.Offset?,
+  span: Span,
+  is_forwards: Bool,
+) {
+  given = fields(sample, spelling).join("") + offset_text(offset)
+  interval = parse_interval(
+    if is_forwards { "{given}/{span_text(span)}" } else { "{span_text(span)}/{given}" }
+  )
+  (kept, worked_out, step) = if is_forwards {
+    (interval.start, interval.end, 1)
+  } else {
+    (interval.end, interval.start, -1)
+  }
+
+  days_in_months = (walk_months(sample.day, span.months, step) - sample.day).abs()
+  length = days_in_months * 86_400_000_000 + span_micros(span)
+  expect kept == parse(given) and worked_out.offset == offset
+  expect worked_out.moment_assuming(0).micros()
+    == micros(sample, spelling) - (offset else 0) * 60_000_000 + step * length
+  expect micros_of(interval.length()) == length
+}
+
 test "leaving out the fields that the ends share changes nothing" (
   start: Sample,
   other: Sample,
