@@ -7,12 +7,17 @@ const samples: List<Text> = [
   "2024-065T09.5",
   "20240305T093015,25+0100",
   "2024-03-05T09:00Z/11:30",
+  "PT1,5H",
+  "2024-01-31/P1M",
   "2024-03-05T22:00/02:00",
   "2023-366",
 ]
 
 fn describe(text: Str) -> Text fails Problem {
-  if not text.has('/') { return describe_timestamp(timestamps.parse(text)) }
+  if not text.has('/') {
+    if text.starts_with("P") { return "the duration {timestamps.parse_duration(text)}" }
+    return describe_timestamp(timestamps.parse(text))
+  }
 
   interval = timestamps.parse_interval(text)
   "from {describe_timestamp(interval.start)}\n  to {describe_timestamp(interval.end)}"

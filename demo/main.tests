@@ -1,6 +1,7 @@
 test describe {
   "2025-W01-1"    => "2024-12-30, to the day, with no offset"
   "2024-065T09.5" => "2024-03-05T09:30:00.0, to the hour and 1 decimal place, with no offset"
+  "PT1,5H"        => "the duration PT1H30M"
 }
 
 test "both ends of an interval are described" {
