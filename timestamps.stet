@@ -6,7 +6,7 @@ must not panic
 
 import ./src/duration
 import ./src/duration_syntax { is_duration, read_duration }
-import ./src/end_spelling { spells_interval }
+import ./src/end_spelling { has_duration, no_written_end_is_a_duration, spells_interval }
 import ./src/form
 import ./src/fraction
 import ./src/interval
@@ -129,16 +129,25 @@ pub fn parse_interval(text: Str, permitted: Profile = unambiguous) -> Interval f
   }
 
   // The profile is blamed only if both ends are well formed, and exist.
-  claim if fails :not_permitted(_) and not has_duration(text) {
-    any start: Written {
+  claim if fails :not_permitted(_) {
+    has_duration(text) or any start: Written {
       any end: Written {
         spells_interval(text, start, end) and timestamp.is_real(start) and timestamp.is_real(end)
       }
     }
   }
 
+  prove every start: Written {
+    every end: Written {
+      if spells_interval(text, start, end) { not has_duration(text) }
+    }
+  } by {
+    no_written_end_is_a_duration(text, start, end)
+  }
+
   (start_text, after_slash) = text.cut('/')
   end_text = after_slash else fail :missing_slash
+  prove has_duration(text) == (is_duration(start_text) or is_duration(end_text))
   if is_duration(start_text) {
     return parse_duration_and_end(start_text, end_text, permitted)
   }
@@ -188,8 +197,6 @@ fn parse_duration_and_end(duration_text: Str, end_text: Str, permitted: Profile)
   check_worked_out_forms(start, permitted)
   interval.between(start, end)
 }
-
-spec fn has_duration(text: [u8]) -> Bool { text.cut('/') is (['P', ..], _) | (_, some(['P', ..])) }
 
 spec fn is_acceptable(written: Written, permitted: Profile) -> Bool {
   timestamp.is_real(written) and is_permitted(written, permitted)

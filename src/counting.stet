@@ -12,6 +12,7 @@ const seconds_in_day = 24 * 3600
 // From where one begins to where the other does. Offsets count only if both have one.
 pub fn time_between(start: Timestamp, end: Timestamp) -> Duration {
   proved require not is_earlier(end, start)
+  claim is_time_between(start, end, result)
 
   // All of a leap second counts as the start of the next minute.
   start_fraction = if start.second() == 60 { Fraction {} } else { start.fraction() }
@@ -20,6 +21,8 @@ pub fn time_between(start: Timestamp, end: Timestamp) -> Duration {
   places = max(start.decimal_places(), end.decimal_places())
   (carry, rest) = end_fraction.plus(-1, start_fraction, places)
   seconds = minutes_between(start, end) * 60 + end.second() - start.second()
+  proof scaling_keeps_order(end_fraction.digits, start_fraction.digits, places)
+  prove seconds + carry >= 0
   duration.of_seconds(seconds + carry, rest)
 }
 
@@ -80,4 +83,26 @@ fn has_clock(precision: Precision) -> Bool { precision is :hour | :minute | :sec
 fn Timestamp.second_of_day(self) -> Int {
   clock = @time else return 0
   clock.hour * 3600 + clock.minute * 60 + clock.second
+}
+
+pub spec fn is_time_between(start: Timestamp, end: Timestamp, span: Duration) -> Bool {
+  places = max(fraction_digits(start).size, fraction_digits(end).size)
+  apart = if start.offset is some(start_offset) and end.offset is some(end_offset) {
+    position(end, end_offset, places) - position(start, start_offset, places)
+  } else {
+    position(end, 0, places) - position(start, 0, places)
+  }
+
+  span.months == 0
+    and span.days == 0
+    and span.fraction.digits.size <= places
+    and scaled_seconds(span, places) == apart
+}
+
+// The seconds from 1970 to where the timestamp begins, multiplied by 10 for each of these places.
+spec fn position(stamp: Timestamp, offset: Int, places: Int) -> Int {
+  minutes = minutes_since_1970(stamp, offset)
+  second = stamp.time?.second else 0
+  if second == 60 { return (minutes + 1) * 60 * ten_to(places) }
+  (minutes * 60 + second) * ten_to(places) + scaled(fraction_digits(stamp), places)
 }

@@ -1,7 +1,7 @@
 // The value that a duration is read as, and how it's worked out from what was written.
 
 import ./duration_syntax { Amount, TimeParts, WrittenDuration }
-import ./fraction { Fraction }
+import ./fraction { Fraction, numerator, scaled, ten_to }
 import ./problem { Problem }
 
 const max_whole_number = 999_999_999_999
@@ -14,6 +14,7 @@ pub type Duration {
   // This is a fraction of a second, with no zeros at its end.
   pub readonly fraction: Fraction,
 }
+  claim @fraction.digits.last() != 0
 
 Duration is Equal
 
@@ -67,4 +68,9 @@ pub fn resolve(written: WrittenDuration) -> Duration fails Problem {
 fn whole_number(part: Amount?) -> Int fails Problem {
   amount = part else return 0
   amount.whole.parse_digits_max(10, max_whole_number) else fail :out_of_range(:duration)
+}
+
+// The seconds and their fraction, multiplied by 10 for each of these places.
+pub spec fn scaled_seconds(span: Duration, places: Int) -> Int {
+  span.seconds * ten_to(places) + scaled(span.fraction.digits, places)
 }

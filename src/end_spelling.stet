@@ -11,6 +11,14 @@ pub spec fn spells_interval(text: [u8], start: Written, end: Written) -> Bool {
   text.cut('/') is (before, some(after)) and spells(before, start) and spells_end(after, start, end)
 }
 
+pub proof fn no_written_end_is_a_duration(text: [u8], start: Written, end: Written) {
+  claim if spells_interval(text, start, end) { not has_duration(text) }
+}
+
+pub spec fn has_duration(text: [u8]) -> Bool {
+  text.cut('/') is (['P', ..], _) | (_, some(['P', ..]))
+}
+
 // Whether the text, after this start and a /, stands for this end.
 pub spec fn spells_end(text: [u8], start: Written, end: Written) -> Bool {
   time = end.time else return is_date_alone(text, start, end)

@@ -79,9 +79,20 @@ internal fn Fraction.in_seconds(self, unit: SecondsInUnit) -> (Int, Fraction) {
 // or 1, and a fraction with this many places.
 internal fn Fraction.plus(self, sign: Sign, other: Fraction, places: Size) -> (Int, Fraction) {
   proved require places >= @digits.size and places >= other.digits.size
+  claim -1 <= result.0 <= 1 and result.1.digits.size == places
+  claim result.0 * ten_to(places) + numerator(result.1.digits)
+    == scaled(@digits, places) + sign * scaled(other.digits, places)
 
   var digits = List.filled(places, Digit(0)), carry = 0
   for at in reverse 0..places {
+    invariant -1 <= carry <= 1 and sign * carry >= 0
+    invariant carry * ten_to(places - at) + numerator(digits[at..])
+      == scaled(digits_from(@digits, at), places - at)
+        + sign * scaled(digits_from(other.digits, at), places - at)
+
+    proof scaled_by_first_digit(@digits, at, places)
+    proof scaled_by_first_digit(other.digits, at, places)
+
     sum = Int(@digit(at)) + sign * other.digit(at) + carry
     digits[at] = u8(sum.floor_mod(10))
     carry = sum.floor_div(10)
@@ -91,6 +102,11 @@ internal fn Fraction.plus(self, sign: Sign, other: Fraction, places: Size) -> (I
 }
 
 internal fn Fraction.without_trailing_zeros(self) -> Fraction {
+  claim result.digits.last() != 0 and result.digits.size <= @digits.size
+  claim scaled(result.digits, @digits.size) == numerator(@digits) by {
+    zeros_add_nothing(@digits, result.digits.size)
+  }
+
   last = @digits.find_last_where(digit => digit != 0) else return Fraction {}
   Fraction { digits: @digits[..last + 1] }
 }
@@ -107,6 +123,15 @@ pub spec fn ten_to(power: Int) -> Int {
   claim result >= 1
 
   if power <= 0 { 1 } else { 10 * ten_to(power - 1) }
+}
+
+// The fraction, multiplied by 10 for each of these places. It mustn't have more digits than that.
+pub spec fn scaled(digits: [Digit], places: Int) -> Int {
+  claim if places >= digits.size { 0 <= result < ten_to(places) } by {
+    powers_multiply(digits.size, places - digits.size)
+  }
+
+  numerator(digits) * ten_to(places - digits.size)
 }
 
 pub spec fn whole_millionths(digits: [Digit]) -> Int {
@@ -150,5 +175,44 @@ proof fn smaller_quotient(a: Int, a_divisor: Int, b: Int, b_divisor: Int) {
   if a / a_divisor < quotient {
     prove a < quotient * a_divisor
     prove quotient * b_divisor <= b
+  }
+}
+
+proof fn powers_multiply(a: Int, b: Int) {
+  require a >= 0, b >= 0
+  claim ten_to(a) * ten_to(b) == ten_to(a + b)
+
+  if a > 0 { powers_multiply(a - 1, b) }
+}
+
+proof fn scaled_by_first_digit(digits: [Digit], at: Int, places: Int) {
+  require 0 <= at < places, digits.size <= places
+  claim scaled(digits_from(digits, at), places - at)
+    == (digits.get(at) else 0) * ten_to(places - at - 1)
+      + scaled(digits_from(digits, at + 1), places - at - 1)
+
+  if at < digits.size { powers_multiply(digits.size - at - 1, places - digits.size) }
+}
+
+proof fn zeros_add_nothing(digits: [Digit], kept: Int) {
+  require 0 <= kept <= digits.size, every at in kept..digits.size { digits[at] == 0 }
+  claim scaled(digits[..kept], digits.size) == numerator(digits)
+
+  if digits.size > 0 {
+    zeros_add_nothing(digits[1..], max(kept - 1, 0))
+    scaled_by_first_digit(digits[..kept], 0, digits.size)
+  }
+}
+
+pub proof fn scaling_keeps_order(a: [Digit], b: [Digit], places: Int) {
+  require a.size <= places, b.size <= places
+  decreases places
+  claim is_less(a, b) == (scaled(a, places) < scaled(b, places))
+
+  if places > 0 {
+    first_digits_decide(a, b)
+    scaled_by_first_digit(a, 0, places)
+    scaled_by_first_digit(b, 0, places)
+    scaling_keeps_order(digits_from(a, 1), digits_from(b, 1), places - 1)
   }
 }

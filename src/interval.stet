@@ -2,7 +2,7 @@
 
 import ./duration { Duration }
 import ./problem { Problem }
-import ./timestamp { Timestamp, is_earlier, starts_before, time_between }
+import ./timestamp { Timestamp, is_earlier, is_time_between, starts_before, time_between }
 
 // Each end keeps its own precision. An end with no time has no offset, and is compared with the
 // other end as that was written.
@@ -18,7 +18,11 @@ Interval is Shown {
 
 // The seconds from where the start begins to where the end begins, with no months or days. Offsets
 // count only if both ends have one. All of a leap second counts as the start of the next minute.
-pub fn Interval.length(self) -> Duration { time_between(@start, @end) }
+pub fn Interval.length(self) -> Duration {
+  claim is_time_between(@start, @end, result)
+
+  time_between(@start, @end)
+}
 
 pub fn between(start: Timestamp, end: Timestamp) -> Interval fails Problem {
   claim fails == (has_offset_on_one_time(start, end) or is_earlier(end, start))

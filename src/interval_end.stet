@@ -22,6 +22,8 @@ pub fn read_end(text: [u8], start: Written) -> Written fails Problem {
     if spells_end(text, start, end) { succeeds and result == end }
   }
 
+  claim never fails :not_permitted(_)
+
   (date_text, time_text) = split_before(text, separators)
   if time_text.first() is some(separator) {
     // A stray space after the / mustn't turn the date in 2024-03-05/ 07 into seven o'clock.

@@ -60,6 +60,8 @@ pub fn read_timestamp(text: [u8]) -> Written fails Problem {
     if spells(text, written) { succeeds and result == written }
   }
 
+  claim never fails :not_permitted(_)
+
   (date_text, time_text) = split_before(text, separators)
   date = read_date(date_text) else fail :malformed_date
   separator = time_text.first() else return Written { date, time: none }

@@ -4,9 +4,11 @@ part counting
 
 import time { Date, Offset }
 import ./calendar { DateFields }
-import ./duration { Duration }
+import ./duration { Duration, scaled_seconds }
 import ./duration_syntax { WrittenDuration }
-import ./fraction { Fraction, Sign, is_less, numerator, ten_to, whole_millionths }
+import ./fraction {
+  Fraction, Sign, is_less, numerator, scaled, scaling_keeps_order, ten_to, whole_millionths,
+}
 import ./problem { Problem }
 import ./syntax { Unit, Written, WrittenOffset, WrittenTime }
 
@@ -147,6 +149,7 @@ fn offset_text(offset: Offset?) -> Text {
 pub fn resolve(written: Written) -> Timestamp fails Problem {
   claim if succeeds { means(written, result) }
   claim succeeds == is_real(written)
+  claim never fails :not_permitted(_)
 
   day = written.date.fields.first_day()
   precision = precision_of(written)
