@@ -5,7 +5,8 @@ pub module
 must not panic
 
 import ./src/duration
-import ./src/duration_syntax { is_duration, read_duration }
+import ./src/duration_spelling { spells_duration }
+import ./src/duration_syntax { WrittenDuration, is_duration, read_duration }
 import ./src/end_spelling { has_duration, no_written_end_is_a_duration, spells_interval }
 import ./src/form
 import ./src/fraction
@@ -14,7 +15,7 @@ import ./src/interval_end { read_end }
 import ./src/problem
 import ./src/profile {
   are_in_one_style, check_duration_forms, check_forms, check_styles, check_worked_out_forms,
-  is_permitted,
+  is_duration_permitted, is_permitted,
 }
 import ./src/spelling { spells }
 import ./src/syntax { Written }
@@ -85,6 +86,21 @@ pub fn parse(text: Str, permitted: Profile = unambiguous) -> Timestamp fails Pro
 pub fn parse_duration(text: Str, permitted: Profile = unambiguous) -> Duration fails Problem {
   claim never panics
   claim terminates
+  claim succeeds == any written: WrittenDuration {
+    spells_duration(text, written)
+      and duration.is_in_range(written)
+      and is_duration_permitted(written, permitted)
+  }
+
+  claim every written: WrittenDuration {
+    if succeeds and spells_duration(text, written) { duration.means(written, result) }
+  }
+
+  claim if fails :not_permitted(_) {
+    any written: WrittenDuration {
+      spells_duration(text, written) and duration.is_in_range(written)
+    }
+  }
 
   written = read_duration(text)
   span = duration.resolve(written)

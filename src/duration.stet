@@ -48,6 +48,12 @@ pub fn of_seconds(seconds: Size, rest: Fraction) -> Duration {
 }
 
 pub fn resolve(written: WrittenDuration) -> Duration fails Problem {
+  claim if is_in_range(written) {
+    succeeds and means(written, result)
+  } else {
+    fails :out_of_range(:duration)
+  }
+
   date = written.date
   months = whole_number(date.years) * 12 + whole_number(date.months)
   days = whole_number(date.weeks) * 7 + whole_number(date.days)
@@ -66,8 +72,52 @@ pub fn resolve(written: WrittenDuration) -> Duration fails Problem {
 
 // A part that was left out counts as 0.
 fn whole_number(part: Amount?) -> Int fails Problem {
+  claim if value_of(part) <= max_whole_number {
+    succeeds and result == value_of(part)
+  } else {
+    fails :out_of_range(:duration)
+  }
+
   amount = part else return 0
   amount.whole.parse_digits_max(10, max_whole_number) else fail :out_of_range(:duration)
+}
+
+pub spec fn is_in_range(written: WrittenDuration) -> Bool {
+  WrittenDuration { date, time } = written
+  every part in [
+    date.years,
+    date.months,
+    date.weeks,
+    date.days,
+    time?.hours,
+    time?.minutes,
+    time?.seconds,
+  ] {
+    value_of(part) < 1_000_000_000_000
+  }
+}
+
+// Whether the duration is just as long as was written.
+pub spec fn means(written: WrittenDuration, span: Duration) -> Bool {
+  date = written.date
+  if span.months != value_of(date.years) * 12 + value_of(date.months) { return false }
+  if span.days != value_of(date.weeks) * 7 + value_of(date.days) { return false }
+
+  time = written.time else return span.seconds == 0 and span.fraction.digits.is_empty()
+  whole = value_of(time.hours) * 3600 + value_of(time.minutes) * 60 + value_of(time.seconds)
+  (last, unit) = match (time.minutes, time.seconds) {
+    (none, none) => (time.hours, 3600)
+    (some(_), none) => (time.minutes, 60)
+    (_, some(_)) => (time.seconds, 1)
+  }
+
+  digits = (last?.decimals?.fraction else Fraction {}).digits
+  span.fraction.digits.size <= digits.size
+    and scaled_seconds(span, digits.size) == whole * ten_to(digits.size) + numerator(digits) * unit
+}
+
+spec fn value_of(part: Amount?) -> Int {
+  if part is some(amount) { value_of_digits(amount.whole, 10) } else { 0 }
 }
 
 // The seconds and their fraction, multiplied by 10 for each of these places.

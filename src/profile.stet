@@ -123,10 +123,24 @@ fn is_negative_zero(offset: WrittenOffset) -> Bool {
 }
 
 pub fn check_duration_forms(written: WrittenDuration, profile: Profile) fails Problem {
+  claim succeeds == is_duration_permitted(written, profile)
+
   check_form(:duration, profile)
   if written.time?.decimals() is some(decimals) {
     check_fraction_form(last_unit(written), profile)
     if decimals.mark == ',' { check_form(:decimal_comma, profile) }
+  }
+}
+
+pub spec fn is_duration_permitted(written: WrittenDuration, profile: Profile) -> Bool {
+  if not profile.permits(:duration) { return false }
+
+  time = written.time else return true
+  decimals = time.decimals() else return true
+  (decimals.mark != ',' or profile.permits(:decimal_comma)) and match time.last_unit() {
+    :hour => profile.permits(:hour_fraction)
+    :minute => profile.permits(:minute_fraction)
+    :second => profile.permits(:second_fraction)
   }
 }
 

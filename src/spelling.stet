@@ -90,7 +90,7 @@ pub spec fn decimals_spelling(given: Decimals?) -> [u8] {
   [decimals.mark] + decimals.fraction.digits.map(digit => last_digit(digit))
 }
 
-spec fn are_decimals_writable(given: Decimals?) -> Bool {
+pub spec fn are_decimals_writable(given: Decimals?) -> Bool {
   decimals = given else return true
   decimals.mark is '.' | ',' and decimals.fraction.digits.size > 0
 }
