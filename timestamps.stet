@@ -5,7 +5,7 @@ pub module
 must not panic
 
 import ./src/duration
-import ./src/duration_spelling { spells_duration }
+import ./src/duration_spelling { spells_duration, spells_with_duration }
 import ./src/duration_syntax { WrittenDuration, is_duration, read_duration }
 import ./src/end_spelling { has_duration, no_written_end_is_a_duration, spells_interval }
 import ./src/form
@@ -15,11 +15,11 @@ import ./src/interval_end { read_end }
 import ./src/problem
 import ./src/profile {
   are_in_one_style, check_duration_forms, check_forms, check_styles, check_worked_out_forms,
-  is_duration_permitted, is_permitted,
+  is_duration_permitted, is_permitted, is_worked_out_permitted,
 }
 import ./src/spelling { spells }
 import ./src/syntax { Written }
-import ./src/timestamp { count_from, last_unit }
+import ./src/timestamp { Direction, can_count, count_from, counting_keeps_order, is_counted }
 
 pub type Timestamp = timestamp.Timestamp
 pub type Interval = interval.Interval
@@ -153,6 +153,30 @@ pub fn parse_interval(text: Str, permitted: Profile = unambiguous) -> Interval f
     }
   }
 
+  // The same goes for a timestamp and a duration.
+  spec direction = if is_duration(text.cut('/').0) {
+    Direction.backwards
+  } else {
+    Direction.forwards
+  }
+
+  claim if has_duration(text) and (succeeds or fails :not_permitted(_)) {
+    any given: Written {
+      any written: WrittenDuration {
+        spells_with_duration(text, given, written) and can_work_out(given, direction, written)
+      }
+    }
+  }
+
+  claim every given: Written {
+    every written: WrittenDuration {
+      if spells_with_duration(text, given, written) {
+        succeeds == may_work_out(given, direction, written, permitted)
+          and if succeeds { is_worked_out(given, direction, written, result) }
+      }
+    }
+  }
+
   prove every start: Written {
     every end: Written {
       if spells_interval(text, start, end) { not has_duration(text) }
@@ -192,11 +216,12 @@ fn parse_start_and_duration(start_text: Str, duration_text: Str, permitted: Prof
   start = timestamp.resolve(written_start)
   written = read_duration(duration_text)
   span = duration.resolve(written)
-  end = count_from(start, :forwards, span, last_unit(written), written.decimal_places())
+  end = count_from(start, :forwards, span, written)
 
   check_forms(written_start, permitted)
   check_duration_forms(written, permitted)
   check_worked_out_forms(end, permitted)
+  proof counting_keeps_order(start, :forwards, span, written, end)
   interval.between(start, end)
 }
 
@@ -206,16 +231,55 @@ fn parse_duration_and_end(duration_text: Str, end_text: Str, permitted: Profile)
   span = duration.resolve(written)
   written_end = syntax.read_timestamp(end_text)
   end = timestamp.resolve(written_end)
-  start = count_from(end, :backwards, span, last_unit(written), written.decimal_places())
+  start = count_from(end, :backwards, span, written)
 
   check_duration_forms(written, permitted)
   check_forms(written_end, permitted)
   check_worked_out_forms(start, permitted)
+  proof counting_keeps_order(end, :backwards, span, written, start)
   interval.between(start, end)
 }
 
 spec fn is_acceptable(written: Written, permitted: Profile) -> Bool {
   timestamp.is_real(written) and is_permitted(written, permitted)
+}
+
+// Whether both sides exist, and so does the end that they lead to.
+spec fn can_work_out(given: Written, direction: Direction, written: WrittenDuration) -> Bool {
+  timestamp.resolve(given) returns stamp
+    and duration.resolve(written) returns span
+    and can_count(stamp, direction, span, written)
+}
+
+spec fn may_work_out(
+  given: Written,
+  direction: Direction,
+  written: WrittenDuration,
+  permitted: Profile,
+) -> Bool {
+  timestamp.resolve(given) returns stamp
+    and duration.resolve(written) returns span
+    and count_from(stamp, direction, span, written) returns other
+    and is_permitted(given, permitted)
+    and is_duration_permitted(written, permitted)
+    and is_worked_out_permitted(other, permitted)
+}
+
+spec fn is_worked_out(
+  given: Written,
+  direction: Direction,
+  written: WrittenDuration,
+  ends: Interval,
+) -> Bool {
+  (stamp, other) = if direction is :forwards {
+    (ends.start, ends.end)
+  } else {
+    (ends.end, ends.start)
+  }
+
+  timestamp.means(given, stamp)
+    and duration.resolve(written) returns span
+    and is_counted(stamp, direction, span, written, other)
 }
 
 spec fn are_in_order(start: Timestamp, end: Timestamp) -> Bool {

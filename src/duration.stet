@@ -105,15 +105,17 @@ pub spec fn means(written: WrittenDuration, span: Duration) -> Bool {
 
   time = written.time else return span.seconds == 0 and span.fraction.digits.is_empty()
   whole = value_of(time.hours) * 3600 + value_of(time.minutes) * 60 + value_of(time.seconds)
-  (last, unit) = match (time.minutes, time.seconds) {
-    (none, none) => (time.hours, 3600)
-    (some(_), none) => (time.minutes, 60)
-    (_, some(_)) => (time.seconds, 1)
-  }
-
-  digits = (last?.decimals?.fraction else Fraction {}).digits
+  unit = if time.seconds is not none { 1 } else if time.minutes is not none { 60 } else { 3600 }
+  digits = written_digits(written)
   span.fraction.digits.size <= digits.size
     and scaled_seconds(span, digits.size) == whole * ten_to(digits.size) + numerator(digits) * unit
+}
+
+// The digits of the last part's fraction.
+pub spec fn written_digits(written: WrittenDuration) -> [fraction.Digit] {
+  time = written.time else return []
+  last = time.seconds else time.minutes else time.hours
+  if last?.decimals is some(decimals) { decimals.fraction.digits } else { [] }
 }
 
 spec fn value_of(part: Amount?) -> Int {

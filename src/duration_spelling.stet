@@ -1,7 +1,18 @@
 // The grammar of a duration, which `read_duration` is proved against.
 
 import ./duration_syntax { Amount, DateParts, TimeParts, WrittenDuration }
-import ./spelling { are_decimals_writable, decimals_spelling }
+import ./spelling { are_decimals_writable, decimals_spelling, spells }
+import ./syntax { Written }
+
+// Whether the text is this timestamp and this duration, in either order, with a / between them.
+pub spec fn spells_with_duration(text: [u8], given: Written, written: WrittenDuration) -> Bool {
+  text.cut('/') is (before, some(after))
+    and if before is ['P', ..] {
+      spells_duration(before, written) and spells(after, given)
+    } else {
+      spells(before, given) and spells_duration(after, written)
+    }
+}
 
 pub spec fn spells_duration(text: [u8], written: WrittenDuration) -> Bool {
   date = written.date

@@ -146,9 +146,21 @@ pub spec fn is_duration_permitted(written: WrittenDuration, profile: Profile) ->
 
 // An end that was worked out from a duration has no spelling, so only its value needs forms.
 pub fn check_worked_out_forms(stamp: Timestamp, profile: Profile) fails Problem {
+  claim succeeds == is_worked_out_permitted(stamp, profile)
+
   check_form(precision_form(stamp.precision), profile)
   if stamp.decimal_places() > 0 { check_fraction_form(stamp.precision, profile) }
   if stamp.time is not none and stamp.offset is none { check_form(:time_without_offset, profile) }
+}
+
+pub spec fn is_worked_out_permitted(stamp: Timestamp, profile: Profile) -> Bool {
+  profile.permits(precision_form(stamp.precision))
+    and (stamp.time is none or stamp.offset is not none or profile.permits(:time_without_offset))
+    and (stamp.decimal_places() == 0 or match stamp.precision {
+      :hour => profile.permits(:hour_fraction)
+      :minute => profile.permits(:minute_fraction)
+      else => profile.permits(:second_fraction)
+    })
 }
 
 fn check_fraction_form(unit: Precision, profile: Profile) fails Problem {

@@ -1,6 +1,6 @@
 // The value that a timestamp is read as, and how it's worked out from what was written.
 
-part counting
+part counting, proofs/positions
 
 import time { Date, Offset }
 import ./calendar { DateFields }
