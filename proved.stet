@@ -1,10 +1,14 @@
 // Laws about the package as a whole.
 
-part proofs/marks, proofs/spaces, proofs/styles
+part proofs/durations, proofs/marks, proofs/spaces, proofs/styles
 
 import time { Date }
 import ./src/calendar { DateFields }
-import ./src/end_spelling { spells_end, spells_interval }
+import ./src/duration_spelling { spells_duration, spells_with_duration }
+import ./src/duration_syntax { WrittenDuration }
+import ./src/end_spelling {
+  has_duration, no_written_end_is_a_duration, spells_end, spells_interval,
+}
 import ./src/fraction { rounding_keeps_order }
 import ./src/profile { are_in_one_style, fits_style, is_permitted }
 import ./src/spelling {
@@ -13,7 +17,8 @@ import ./src/spelling {
 import ./src/syntax { Style, Written, WrittenDate, WrittenTime }
 import ./src/timestamp { fraction_digits, gives_day, is_real, means, resolve }
 import ./timestamps {
-  Form, Interval, Profile, Timestamp, iso_8601, parse, parse_interval, rfc_3339, unambiguous,
+  Form, Interval, Profile, Timestamp, iso_8601, parse, parse_duration, parse_interval, rfc_3339,
+  unambiguous,
 }
 
 // This names every form, so a new one can't join a ready profile until someone has decided that.
@@ -121,6 +126,23 @@ pub proof fn the_spelling_of_a_day_changes_nothing(
 // The laws from here on look only at a text's bytes and at the result. So they don't share a
 // mistake in the grammar, or in how forms are found.
 
+// The timestamp beside a duration is kept just as it's read alone, and the end that's worked out
+// has its offset, or none.
+pub proof fn a_duration_leaves_its_timestamp_alone(text: Str, permitted: Profile) {
+  require text.cut('/').1 is not none
+
+  spec before = text.cut('/').0
+  spec after = text.cut('/').1 else ""
+  claim if has_duration(text) and parse_interval(text, permitted) returns interval {
+    interval.start.offset == interval.end.offset
+      and if before.bytes is ['P', ..] {
+        parse_duration(before, permitted) succeeds and interval.end == parse(after, permitted)
+      } else {
+        interval.start == parse(before, permitted) and parse_duration(after, permitted) succeeds
+      }
+  }
+}
+
 // An end with no Z and no sign has the start's offset if it has a time, and otherwise has none.
 pub proof fn no_offset_is_made_up(text: Str, permitted: Profile) {
   claim if parse_interval(text, permitted) returns interval
@@ -138,6 +160,14 @@ pub proof fn no_date_becomes_a_time(text: Str, permitted: Profile) {
   spec start_text = text.cut('/').0.bytes
   claim if parse_interval(text, permitted) returns interval and interval.end.time is not none {
     interval.start.offset is not none and start_text is [.., '-', _, _]
+  }
+
+  prove every given: Written {
+    every written: WrittenDuration {
+      if spells_with_duration(text, given, written) {
+        start_text is ['P', ..] and given.time is none
+      }
+    }
   }
 
   prove every start: Written {
@@ -182,6 +212,10 @@ pub proof fn a_whole_end_is_kept(text: Str, end_text: Str, permitted: Profile) {
       and interval.end.precision == alone.precision
       and (alone.offset is none or interval.end.offset == alone.offset)
   }
+
+  prove if parse(end_text) succeeds { end_text.bytes is not ['P', ..] }
+
+  a_duration_leaves_its_timestamp_alone(text, permitted)
 }
 
 // A stray space after the slash may get a text refused, but it never changes what a text means, or
@@ -199,6 +233,11 @@ pub proof fn a_space_after_the_slash_changes_no_answer(
     parse_interval(plain, permitted) returns same and same == interval
   }
 
+  prove every given: Written {
+    every written: WrittenDuration { not spells_with_duration(spaced, given, written) }
+  }
+
+  prove if parse_interval(spaced, permitted) succeeds { not has_duration(spaced) }
   prove every start: Written {
     every end: Written {
       if spells_interval(spaced, start, end) and is_real(end) and is_permitted(end, permitted) {
@@ -206,11 +245,14 @@ pub proof fn a_space_after_the_slash_changes_no_answer(
           and is_real(with_t(end))
           and is_permitted(with_t(end), permitted)
           and resolve(with_t(end)) == resolve(end)
+          and are_in_one_style(start, with_t(end)) == are_in_one_style(start, end)
+          and not has_duration(plain)
       }
     }
   } by {
     end_without_space(spaced.cut('/').1 else "", start, end)
     t_changes_nothing(end, permitted)
+    no_written_end_is_a_duration(plain, start, with_t(end))
   }
 }
 
@@ -231,6 +273,19 @@ pub proof fn no_mix_slips_past_a_profile(text: Str, permitted: Profile) {
   } by {
     style_of_timestamp(before, start)
     style_of_end(after, start, end)
+  }
+
+  prove every given: Written {
+    every written: WrittenDuration {
+      if is_mixed
+          and spells_with_duration(text, given, written)
+          and is_permitted(given, permitted) {
+        permitted.permits(:mixed_styles)
+      }
+    }
+  } by {
+    style_of_timestamp(if before.bytes is ['P', ..] { after } else { before }, given)
+    bytes_of_duration(if before.bytes is ['P', ..] { before } else { after }, written)
   }
 }
 
@@ -280,6 +335,13 @@ pub proof fn no_mark_slips_past_a_profile(text: Str, permitted: Profile) {
   }
 
   if text.cut('/') is (before, some(after)) {
+    a_duration_leaves_its_timestamp_alone(text, permitted)
+    prove every end: Written {
+      if spells(after, end) and is_permitted(end, permitted) {
+        are_bytes_permitted(after, permitted)
+      }
+    }
+
     prove every start: Written {
       every end: Written {
         if spells_end(after, start, end) and is_permitted(end, permitted) {
