@@ -4,6 +4,7 @@ part proofs/durations, proofs/marks, proofs/spaces, proofs/styles
 
 import time { Date }
 import ./src/calendar { DateFields }
+import ./src/duration
 import ./src/duration_spelling { spells_duration, spells_with_duration }
 import ./src/duration_syntax { WrittenDuration }
 import ./src/end_spelling {
@@ -15,7 +16,9 @@ import ./src/spelling {
   four_digits, last_digit, punctuation, spells, spells_time, three_digits, two_digits,
 }
 import ./src/syntax { Style, Written, WrittenDate, WrittenTime }
-import ./src/timestamp { fraction_digits, gives_day, is_real, means, resolve }
+import ./src/timestamp {
+  counting_gives_length, fraction_digits, gives_day, is_as_long, is_real, means, resolve,
+}
 import ./timestamps {
   Form, Interval, Profile, Timestamp, iso_8601, parse, parse_duration, parse_interval, rfc_3339,
   unambiguous,
@@ -53,14 +56,60 @@ pub proof fn what_the_ready_profiles_hold(form: Form) {
   claim rfc_3339.permits(form) == is_in_rfc_3339(form)
 }
 
-// A caller who subtracts one end's moment from the other's never gets a negative length, despite
-// rounding and leap seconds.
+// A caller never gets a negative length, even by subtracting one end's moment from the other's,
+// despite rounding and leap seconds.
 pub proof fn no_length_is_negative(interval: Interval) {
+  claim interval.length().seconds >= 0
   claim if interval.start.moment() is some(start) and interval.end.moment() is some(end) {
     start <= end
   }
 
   rounding_keeps_order(fraction_digits(interval.end), fraction_digits(interval.start))
+}
+
+// With no years or months, an interval is exactly as long as its duration, to the last digit.
+pub proof fn an_interval_is_as_long_as_its_duration(text: Str, permitted: Profile) {
+  spec before = text.cut('/').0
+  spec after = text.cut('/').1 else ""
+  spec duration_text = if before.bytes is ['P', ..] { before } else { after }
+  claim if parse_interval(text, permitted) returns interval
+      and parse_duration(duration_text, permitted) returns span
+      and span.months == 0 {
+    interval.length().seconds == span.days * 86_400 + span.seconds
+      and interval.length().fraction == span.fraction
+  }
+
+  if parse_interval(text, permitted) returns interval
+      and parse_duration(duration_text, permitted) returns span
+      and span.months == 0 {
+    prove has_duration(text)
+    prove every given: Written {
+      every written: WrittenDuration {
+        if spells_with_duration(text, given, written) { is_as_long(interval.length(), span) }
+      }
+    } by {
+      prove duration.resolve(written) == span
+      if before.bytes is not ['P', ..] {
+        counting_gives_length(
+          interval.start,
+          :forwards,
+          span,
+          written,
+          interval.end,
+          interval.length(),
+        )
+      } else {
+        counting_gives_length(
+          interval.end,
+          :backwards,
+          span,
+          written,
+          interval.start,
+          interval.length(),
+        )
+      }
+    }
+  }
 }
 
 // Each of a day's six spellings is accepted, and gives that day. Its week and its day of the year
@@ -327,6 +376,7 @@ pub proof fn no_value_slips_past_a_profile(text: Str, permitted: Profile) {
   }
 }
 
+// A duration has a law of its own, since the W of P2W isn't a week date.
 pub proof fn no_mark_slips_past_a_profile(text: Str, permitted: Profile) {
   claim if parse(text, permitted) succeeds { are_bytes_permitted(text, permitted) }
   claim if parse_interval(text, permitted) succeeds and text.cut('/') is (before, some(after)) {
@@ -357,6 +407,31 @@ pub proof fn no_mark_slips_past_a_profile(text: Str, permitted: Profile) {
         are_bytes_permitted(before, permitted)
       }
     }
+  }
+}
+
+// This covers intervals too, since their durations are accepted alone.
+pub proof fn no_duration_slips_past_a_profile(text: Str, permitted: Profile) {
+  claim if parse_duration(text, permitted) succeeds {
+    permitted.permits(:duration)
+      and every byte in text.bytes { byte == 'W' or is_byte_permitted(byte, permitted) }
+  }
+
+  claim if parse_duration(text, permitted) succeeds and (text.has('.') or text.has(',')) {
+    match text.bytes {
+      [.., 'H'] => permitted.permits(:hour_fraction)
+      [.., 'M'] => permitted.permits(:minute_fraction)
+      [.., 'S'] => permitted.permits(:second_fraction)
+      else => false
+    }
+  }
+
+  prove every written: WrittenDuration {
+    if spells_duration(text, written) {
+      has_only_duration_bytes(text) and shows_its_fraction(text, written)
+    }
+  } by {
+    bytes_of_duration(text, written)
   }
 }
 

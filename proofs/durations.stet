@@ -11,12 +11,14 @@ spec fn has_only_duration_bytes(text: [u8]) -> Bool {
 proof fn bytes_of_duration(text: [u8], written: WrittenDuration) {
   require spells_duration(text, written)
   claim text is ['P', ..] and has_only_duration_bytes(text)
-  claim if text.has(',') { written.time?.decimals()?.mark == ',' }
-  claim if text.has('.') or text.has(',') {
-    written.time is some(time)
-      and time.decimals() is not none
-      and (time.last_unit(), text) is (:hour, [.., 'H'])
-        | (:minute, [.., 'M'])
-        | (:second, [.., 'S'])
-  }
+  claim shows_its_fraction(text, written)
+}
+
+spec fn shows_its_fraction(text: [u8], written: WrittenDuration) -> Bool {
+  if not text.has('.') and not text.has(',') { return true }
+
+  written.time is some(time)
+    and time.decimals() is some(decimals)
+    and (decimals.mark == ',' or not text.has(','))
+    and (time.last_unit(), text) is (:hour, [.., 'H']) | (:minute, [.., 'M']) | (:second, [.., 'S'])
 }

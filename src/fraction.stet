@@ -216,3 +216,18 @@ pub proof fn scaling_keeps_order(a: [Digit], b: [Digit], places: Int) {
     scaling_keeps_order(digits_from(a, 1), digits_from(b, 1), places - 1)
   }
 }
+
+// With no zeros at their ends, two fractions of the same value have the same digits.
+pub proof fn value_decides_digits(a: [Digit], b: [Digit], places: Int) {
+  require a.size <= places, b.size <= places, a.last() != 0, b.last() != 0
+  require scaled(a, places) == scaled(b, places)
+  decreases places
+  claim a == b
+
+  if places > 0 {
+    scaled_by_first_digit(a, 0, places)
+    scaled_by_first_digit(b, 0, places)
+    prove (a.first() else 0) == (b.first() else 0)
+    value_decides_digits(digits_from(a, 1), digits_from(b, 1), places - 1)
+  }
+}

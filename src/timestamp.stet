@@ -7,7 +7,8 @@ import ./calendar { DateFields }
 import ./duration { Duration, scaled_seconds }
 import ./duration_syntax { WrittenDuration }
 import ./fraction {
-  Fraction, Sign, is_less, numerator, scaled, scaling_keeps_order, ten_to, whole_millionths,
+  Fraction, Sign, is_less, numerator, scaled, scaling_keeps_order, ten_to, value_decides_digits,
+  whole_millionths,
 }
 import ./problem { Problem }
 import ./syntax { Unit, Written, WrittenOffset, WrittenTime }

@@ -28,6 +28,38 @@ pub proof fn counting_keeps_order(
   positions_give_order(other, stamp, places)
 }
 
+pub proof fn counting_gives_length(
+  stamp: Timestamp,
+  direction: Direction,
+  span: Duration,
+  written: WrittenDuration,
+  other: Timestamp,
+  length: Duration,
+) {
+  require duration.means(written, span),
+    span.months == 0,
+    is_counted(stamp, direction, span, written, other)
+  require if direction is :forwards {
+    is_time_between(stamp, other, length)
+  } else {
+    is_time_between(other, stamp, length)
+  }
+
+  claim is_as_long(length, span)
+
+  places = fraction_digits(other).size
+  prove span.fraction.digits.size <= places
+  prove stamp.date.plus_months(0) == stamp.date
+  prove scaled_seconds(length, places)
+    == (span.days * 86_400 + span.seconds) * ten_to(places) + scaled(span.fraction.digits, places)
+  prove length.seconds == span.days * 86_400 + span.seconds
+  value_decides_digits(length.fraction.digits, span.fraction.digits, places)
+}
+
+pub spec fn is_as_long(length: Duration, span: Duration) -> Bool {
+  length.seconds == span.days * 86_400 + span.seconds and length.fraction == span.fraction
+}
+
 proof fn positions_give_order(a: Timestamp, b: Timestamp, places: Int) {
   require a.offset == b.offset, a.time?.second != 60, b.time?.second != 60
   require fraction_digits(a).size <= places, fraction_digits(b).size <= places
