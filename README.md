@@ -1,6 +1,6 @@
 # timestamps
 
-A Stet package that reads ISO 8601 timestamps and intervals: calendar, week and day-of-year dates, compact or punctuated, with optional times, fractions and offsets. A result remembers its precision, and whether it had an offset.
+A Stet package that reads ISO 8601 timestamps, durations and intervals: calendar, week and day-of-year dates, compact or punctuated, with optional times, fractions and offsets. A result remembers its precision, and whether it had an offset.
 
 Add it to a program with `stet add PATH/TO/THIS/FOLDER feeds/timestamps`, and then:
 
@@ -18,6 +18,11 @@ fn main() {
 
   meeting = timestamps.parse_interval("2024-03-05T09:00+01:00/11:30")
   Console.print("{meeting.end}")  // 2024-03-05T11:30+01:00
+  Console.print("{meeting.length()}")  // PT2H30M
+
+  // Either side of an interval may be a duration.
+  Console.print("{timestamps.parse_interval("P1M/2024-04-01")}")  // 2024-03-01/2024-04-01
+  Console.print("{timestamps.parse_duration("PT1,5H").seconds}")  // 5400
 
   feed = timestamps.rfc_3339.allowing([:space_separator])
   _ = timestamps.parse("2024-03-05 09:30:00", feed) catch problem {
@@ -38,24 +43,45 @@ demo/main.stet says what any text means. Build it with `stet build demo/main.ste
 | Fraction of the last unit, of any length | `T09.5`, `T09:30,25`, `T09:30:15.125` | `T0930.25` |
 | Offset, after a time | `Z`, `+01:00`, `-05` | `+0100` |
 | Interval | `2024-03-05/2024-04-01`, `2024-03-05/07`, `2024-03-05T09:00/11:30`, `2024-03-05T09:00/07T17:00` | `20240305/0401`, `20240305T0900/1130` |
+| Duration | `P1Y2M3DT4H5M6.5S`, `PT90M`, `P2W` | The same |
+| Interval with a duration | `2024-03-05T09:00Z/PT1H30M`, `P1M/2024-04-01` | `20240305T0900Z/PT1H` |
 
-Years run from 0000 to 9999. Durations such as `P1D`, repeating or open-ended intervals, times with no date and names of time zones are refused.
+Years run from 0000 to 9999. Repeating or open-ended intervals, times with no date and names of time zones are refused.
 
 After a start with a time, an end with no T is a time if it looks like one. But an end that's exactly `NN-NN` or `NNNN-NN`, as in `2024-03-05T09Z/12-20`, could be a date or a time with an offset, so it fails with `ambiguous_end` under every profile.
 
 That rule has a limit. It doesn't apply if the start's own offset is a minus sign and just two digits, as in `2024-03-05T09-05/11-05`. After such a start, `/12-20` is still a time, 12:00-20:00, just as `/1231` is 12:31 after the compact start `20240305T0900`. Writing the T removes the doubt: `/T12-20` is a time, and `/12-20T09` is on December 20. NOTES.md has the finer rules.
 
+## Durations
+A duration is `P`, then numbers marked `Y`, `M` and `D`, then optionally `T` and numbers marked `H`, `M` and `S`. The parts come in that order, each once at most. There's at least one, and at least one after a `T`. Weeks stand alone, as in `P2W`. Only a last part after the `T` may have a fraction. Anything else, including signs, spaces and lower case, fails with `malformed_duration`. In a well-formed duration, a whole number above 999999999999 fails with `out_of_range(duration)`.
+
+`parse_duration` reads one alone. In an interval, a side that begins with `P` is a duration, and the other has to be a whole timestamp. The result is an ordinary `Interval`, whose missing end is worked out:
+
+| Rule | Text | Worked-out end |
+|-|-|-|
+| It's counted forwards from a start, or backwards from an end, from where that begins. `24:00` is already the next day | `2024-02-29T24:00/P1M` | `2024-04-01T00:00` |
+| All the months come first, in both directions. If the month that's reached lacks the day, its last day is taken | `2024-01-31/P1M` | `2024-02-29` |
+| Then comes the rest, with 24 hours to a day and 60 seconds to a minute | `P1M1D/2024-03-01` | `2024-01-31` |
+| It has the timestamp's offset, or none if that has none | `2024-03-05/PT36H` | `2024-03-06T12` |
+| Its precision is the finer of the timestamp's and the duration's last unit | `2024/P12M` | `2025-01` |
+| But a week with a year or a month gives a day | `2024-03/P1W` | `2024-03-08` |
+| Its decimal places are the greater of the two counts that were written | `2024-03-05T09.5/PT0.25M` | `2024-03-05T09:30:15.00` |
+
+A duration with a `T` beside a year, a month or a week fails with `time_without_day`. Counting from a second 60 fails with `out_of_range(second)`. Otherwise, a result outside 0000 to 9999 fails with `out_of_range(year)`. These come after each side's own problems, left side first, and before the profile's.
+
 ## Profiles
-`parse` and `parse_interval` take a profile, which is a set of the forms in src/form.stet. Start from one of these and call `allowing` or `without`, or list your own with `Profile.of`.
+`parse`, `parse_duration` and `parse_interval` take a profile, which is a set of the forms in src/form.stet. Start from one of these and call `allowing` or `without`, or list your own with `Profile.of`.
 
 | Profile | It permits |
 |-|-|
 | `unambiguous`, the default | Every form but an end that leaves out the hour, as in `T09:00:00/11:30` |
 | `iso_8601` | The standard's forms. So no space for the T, lower case, `-00:00` or mix of compact and punctuated form in a timestamp or a whole interval |
-| `rfc_3339` | Only the likes of `2024-03-05T09:30:15.25+01:00` |
+| `rfc_3339` | Only the likes of `2024-03-05T09:30:15.25+01:00`, and so no durations |
+
+Every duration needs the form `duration`, and goes with both styles. Its fraction and its comma need the same forms as a time's. A worked-out end needs only the forms for its precision, its fraction and a time with no offset, as if those were written.
 
 ## Results
-An `Interval` has a `start` and an `end`. A refused text fails with a `Problem` (src/problem.stet), which you can match on or print. A `Timestamp` has:
+An `Interval` has a `start`, an `end` and a `length()`. A refused text fails with a `Problem` (src/problem.stet), which you can match on or print. A `Timestamp` has:
 
 | | |
 |-|-|
@@ -69,10 +95,14 @@ An `Interval` has a `start` and an `end`. A refused text fails with a `Problem` 
 
 `==` compares all four fields, so `2024-065` equals `2024-03-05`, but `T09:30` differs from `T09:30:00`.
 
-## What's proved
-These hold for every text. The readers are proved against a grammar that says how fields are written, in src/spelling.stet and src/end_spelling.stet. The laws about the whole package are in proved.stet.
+A `timestamps.Duration`, which isn't Stet's own `Duration`, has whole `months` (12 to a year), `days` (7 to a week) and `seconds`, and the exact `fraction` of a second, without trailing zeros. `==` compares those four, so `PT1,5H` equals `PT90M`, but `PT24H` differs from `P1D`. It prints without its zero parts, or as `PT0S`, and hours never become days. So `P18M` prints as `P1Y6M`, and `P2W` as `P14D`.
 
-- **What's accepted.** `parse` accepts a text exactly when it fits the grammar, its day, time and offset exist, and the profile permits the forms that are found in it. That covers where `24:00` and a leap second may fall. `parse_interval` accepts a text exactly when both ends pass those checks, it keeps to one style or the profile has `mixed_styles`, it doesn't end before it starts, and it doesn't have two times of which just one has an offset.
+`length()` is such a duration, of seconds and a fraction alone, from where the start begins to where the end begins. So that of `2024-03-05/07` is `PT48H`. Offsets count only if both ends have one. All of a second 60 counts as the start of the next minute.
+
+## What's proved
+These hold for every text. The readers are proved against a grammar that says how fields are written, in src/spelling.stet, src/end_spelling.stet and src/duration_spelling.stet. The laws about the whole package are in proved.stet.
+
+- **What's accepted.** `parse` accepts a text exactly when it fits the grammar, its day, time and offset exist, and the profile permits the forms that are found in it. That covers where `24:00` and a leap second may fall. `parse_interval` accepts a text with no duration exactly when both ends pass those checks, it keeps to one style or the profile has `mixed_styles`, it doesn't end before it starts, and it doesn't have two times of which just one has an offset.
 - **Dates.** All six spellings of a day are accepted by the default profile, and give that day. With the same time after them, any that are accepted give equal timestamps. The first two days of the year 0000 have no week date.
 - **Times.** The time, the offset, the precision and the number of decimal places are exactly those that were written, however long the fraction is.
 - **The second 60.** No timestamp, and neither end of an interval, has it on a day that's neither the first nor the last of its month.
@@ -80,16 +110,19 @@ These hold for every text. The readers are proved against a grammar that says ho
 - **Moments.** `moment()` and `moment_assuming` give the timestamp's instant, rounded down to a microsecond. A leap second gives the last microsecond of its minute. Your offset is used only if the text had none.
 - **Shortened ends.** An end keeps the fields that it gives, and has the start's for the leading ones that it leaves out. If it has a time but gives no offset, it has the start's offset, or none if the start has none. A stray space after the `/` may get a text refused, but never changes its answer.
 - **Ambiguous ends.** An end written as `NN-NN` or `NNNN-NN` never comes back with a time, even with a space before it, unless the start's offset is written like `-05`. After any other valid start with a time, such an end with no space fails with `ambiguous_end` under every profile.
-- **Order.** `is_before` gives the true order, to the last digit. No `Interval` ends before it starts, and if both ends have a `moment()`, the end's is never the earlier. An end with no time has no offset, and is compared on the other end's clock. If you give it a different offset with `moment_assuming`, the length can come out negative.
-- **Profiles.** The three ready profiles hold exactly the forms that proved.stet lists. In a timestamp or either end of an interval, none of these gets past a profile that lacks its form: a precision, a fraction, a leap second, a time with no offset, or a `W`, `:`, space, comma, `+`, `Z`, `t` or `z`. A text fails with `not_permitted` only if it's well formed and its days and times exist.
+- **Order.** `is_before` gives the true order, to the last digit. No `Interval` ends before it starts, and if both ends have a `moment()`, the end's is never the earlier. An end with no time has no offset, and is compared on the other end's clock. If you give it a different offset with `moment_assuming`, the difference between the moments can come out negative.
+- **Durations.** `parse_duration` accepts a text exactly when it fits the grammar, no whole number is above the limit, and the profile permits its forms. The result is exactly as long as was written, and its fraction has no trailing zeros.
+- **Worked-out ends.** An interval with a duration is accepted exactly when each side is accepted alone, none of the three problems of counting arises, and the profile permits the worked-out end. The timestamp is kept as it's read alone. The other end has the date, time, offset, precision and decimal places that the rules above give, and never has the second 60.
+- **Lengths.** `length()` is exactly the time between the ends, as it's described above, and is never negative. If an interval's duration has no years or months, the interval is exactly that long, to the last digit.
+- **Profiles.** The three ready profiles hold exactly the forms that proved.stet lists. In a timestamp or either end of an interval, none of these gets past a profile that lacks its form: a precision, a fraction, a leap second, a time with no offset, or a `W`, `:`, space, comma, `+`, `Z`, `t` or `z`. Nor does a duration, or its fraction or comma. A text fails with `not_permitted` only if it's well formed and its days and times exist, including a worked-out end.
 - **One style.** If the profile lacks `mixed_styles`, no interval has both compact and punctuated form among the dates, clocks and offsets of its two ends.
-- **Safety.** `parse` and `parse_interval` always finish, and nothing in the package panics.
+- **Safety.** `parse`, `parse_duration` and `parse_interval` always finish, and nothing in the package panics.
 
 ## What's only tested
 - That the grammar and the ready profiles agree with ISO 8601 and RFC 3339. The proofs take them as they're written here.
 - Finding the other forms: calendar dates, days of the year, compact form, hyphens, mixed styles in a text for `parse`, offsets that are negative, have no minutes or are a `z`, `24:00`, and the two kinds of shortened end. So is that a text never needs a form that it doesn't use.
 - Which `Problem` a refused text fails with, apart from those rules about `ambiguous_end` and `not_permitted`.
-- The printed text of a timestamp, an interval or a problem.
+- The printed text of a timestamp, a duration, an interval or a problem.
 - That a long text is read promptly. The tests go up to a million characters.
 
 None of the rules relies on a check of the answer at run time, except that each interval's ends are compared, so that a reversed one can be refused.

@@ -51,6 +51,25 @@ test "the unit and the decimal places may come from different sides" {
   expect parse_interval("2024-03-05T09:00:00/PT1.5H").end == parse("2024-03-05T10:30:00.0")
 }
 
+test "a worked-out end holds nothing finer than its precision shows" {
+  given = each(
+    "2023",
+    "2023-03",
+    "2023-W10",
+    "2023-03-31",
+    "2023-03-31T09",
+    "2023-03-31T09:07",
+    "2023-03-31T09:07:05",
+  )
+  span = each("P1Y", "P1M", "P1W", "P1D", "PT1H", "PT1M", "PT1S")
+  text = each("{given}/{span}", "{span}/{given}")
+  if span.has('T') and parse(given).precision is :year | :month | :week {
+    expect parse_interval(text) fails :time_without_day
+  } else {
+    expect parse_interval("{parse_interval(text)}") == parse_interval(text)
+  }
+}
+
 fn refusal(text: Str, profile: Profile) -> Problem? {
   _ = parse_interval(text, profile) catch problem { return problem }
   none
