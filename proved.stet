@@ -240,6 +240,11 @@ pub proof fn a_date_after_a_time_is_ambiguous(text: Str, permitted: Profile) {
       and has_date_shape(end_text) {
     parse_interval(text, permitted) fails :ambiguous_end
   }
+
+  // This spares the prover a long search through durations.
+  prove if parse(text.cut('/').0) succeeds and has_date_shape(text.cut('/').1 else "") {
+    not has_duration(text)
+  }
 }
 
 // Whether the text is NN-NN or NNNN-NN, where N is a digit.

@@ -23,6 +23,7 @@ pub fn read_end(text: [u8], start: Written) -> Written fails Problem {
   }
 
   claim never fails :not_permitted(_)
+  claim if is_ambiguous(text, start) { fails :ambiguous_end }
 
   (date_text, time_text) = split_before(text, separators)
   if time_text.first() is some(separator) {

@@ -105,6 +105,8 @@ pub fn read_time(separator: u8, text: [u8]) -> WrittenTime fails Problem {
     if spells_time(text, time) and time.separator == separator { succeeds and result == time }
   }
 
+  claim never fails :not_permitted(_)
+
   (local_text, offset_text) = split_before(text, offset_marks)
   (clock_text, decimals_text) = split_before(local_text, decimal_marks)
   clock = read_clock(clock_text) else fail :malformed_time
