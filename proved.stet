@@ -82,7 +82,6 @@ pub proof fn an_interval_is_as_long_as_its_duration(text: Str, permitted: Profil
   if parse_interval(text, permitted) returns interval
       and parse_duration(duration_text, permitted) returns span
       and span.months == 0 {
-    prove has_duration(text)
     prove every given: Written {
       every written: WrittenDuration {
         if spells_with_duration(text, given, written) { is_as_long(interval.length(), span) }
@@ -436,6 +435,7 @@ pub proof fn no_duration_slips_past_a_profile(text: Str, permitted: Profile) {
       has_only_duration_bytes(text) and shows_its_fraction(text, written)
     }
   } by {
+    // This ties the text's bytes to the fields whose forms were checked.
     bytes_of_duration(text, written)
   }
 }

@@ -181,8 +181,6 @@ pub fn parse_interval(text: Str, permitted: Profile = unambiguous) -> Interval f
     every end: Written {
       if spells_interval(text, start, end) { not has_duration(text) }
     }
-  } by {
-    no_written_end_is_a_duration(text, start, end)
   }
 
   (start_text, after_slash) = text.cut('/')

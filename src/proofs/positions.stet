@@ -52,7 +52,6 @@ pub proof fn counting_gives_length(
   prove stamp.date.plus_months(0) == stamp.date
   prove scaled_seconds(length, places)
     == (span.days * 86_400 + span.seconds) * ten_to(places) + scaled(span.fraction.digits, places)
-  prove length.seconds == span.days * 86_400 + span.seconds
   value_decides_digits(length.fraction.digits, span.fraction.digits, places)
 }
 
@@ -108,21 +107,5 @@ proof fn sum_is_destination(
 
   scale = ten_to(places)
   whole = time.epoch_day(stamp.date) * 86_400 + stamp.second_of_day()
-  moved = (time.epoch_day(after_months) - time.epoch_day(stamp.date)) * 86_400
   prove position(stamp, 0, places) == whole * scale + scaled(fraction_digits(stamp), places)
-  if direction is :forwards {
-    prove seconds * scale
-      == whole * scale
-        + moved * scale
-        + span.days * 86_400 * scale
-        + span.seconds * scale
-        + carry * scale
-  } else {
-    prove seconds * scale
-      == whole * scale
-        + moved * scale
-        - span.days * 86_400 * scale
-        - span.seconds * scale
-        + carry * scale
-  }
 }
