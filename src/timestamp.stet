@@ -1,6 +1,6 @@
 // The value that a timestamp is read as, and how it's worked out from what was written.
 
-part counting, proofs/positions
+part counting, moving, proofs/positions
 
 import time { Date, Offset }
 import ./calendar { DateFields }

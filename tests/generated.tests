@@ -71,6 +71,21 @@ test "a timestamp reads as the instant that it spells" (
   expect shown.date == stamp.date and shown.time == stamp.time and shown.offset == stamp.offset
 }
 
+test "a moved timestamp names the same instant, and can be moved back" (
+  sample: Sample,
+  spelling: Spelling,
+  from: time.Offset,
+  to: time.Offset,
+) {
+  stamp = parse(fields(sample, spelling).join("") + offset_text(from))
+  moved = stamp.at_offset(to)
+  expect moved.offset == to and moved.decimal_places() == stamp.decimal_places()
+  expect moved.moment_assuming(0).micros() == micros(sample, spelling) - from * 60_000_000
+
+  back = moved.at_offset(from)
+  expect back.date == stamp.date and back.time == stamp.time
+}
+
 test "an interval is refused exactly when it's reversed" (
   start: Sample,
   end: Sample,

@@ -48,3 +48,17 @@ test "what std writes reads back as the same moment" (millis: Millis, offset: ti
   written = Moment.from_ms(millis)
   expect moment(time.Timestamp.of(written).format_with_offset(offset)) == written
 }
+
+test "a moved timestamp is what std writes at that offset" (
+  millis: Millis,
+  from: time.Offset,
+  to: time.Offset,
+) {
+  instant = time.Timestamp.of(Moment.from_ms(millis))
+  stamp = parse(instant.format_with_offset(from))
+  if time.min_millis <= millis + to * 60_000 <= time.max_millis {
+    expect stamp.at_offset(to) == parse(instant.format_with_offset(to))
+  } else {
+    expect stamp.at_offset(to) fails :out_of_range(:year)
+  }
+}

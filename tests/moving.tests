@@ -1,0 +1,62 @@
+import time { Offset }
+import timestamps { parse }
+
+fn moved(text: Str, offset: Offset) -> Text { "{parse(text).at_offset(offset)}" }
+
+test moved {
+  "2024-03-05T09:30+01:00", 0        => "2024-03-05T08:30Z"
+  "2024065T0930Z", -480              => "2024-03-05T01:30-08:00"
+
+  // The date moves too, by up to two days.
+  "2024-03-01T00:30:15.250+01:00", 0 => "2024-02-29T23:30:15.250Z"
+  "2025-W01-2T23:00-05:00", 0        => "2025-01-01T04:00Z"
+  "2024-02-29T24:00+01:00", 0        => "2024-02-29T23:00Z"
+  "2024-03-01T00:00+23:59", -1439    => "2024-02-28T00:02-23:59"
+  "2023-02-28T23:59-23:59", 1439     => "2023-03-02T23:57+23:59"
+
+  // It's the difference between the offsets that makes an hour a minute.
+  "2024-03-05T09Z", 120              => "2024-03-05T11+02:00"
+  "2024-03-05T09Z", 330              => "2024-03-05T14:30+05:30"
+  "2024-03-05T09+05:30", 0           => "2024-03-05T03:30Z"
+  "2024-03-05T09+05:30", -210        => "2024-03-05T00-03:30"
+  "2024-03-05T09.5Z", 330            => "2024-03-05T15:00:00.0+05:30"
+
+  // A leap second stays on a month's first or last day.
+  "2016-12-31T23:59:60.5Z", 540      => "2017-01-01T08:59:60.5+09:00"
+  "2016-12-31T23:59:60Z", 1439       => "2017-01-01T23:58:60+23:59"
+  "2017-01-01T23:58:60+23:59", -1439 => "2016-12-31T00:00:60-23:59"
+}
+
+test "the result is an ordinary timestamp" {
+  stamp = parse("2024-03-05T09:30+01:00")
+  expect stamp.at_offset(0) == parse("2024-03-05T08:30Z")
+  expect stamp.at_offset(60) == stamp
+}
+
+test "an hour becomes a minute unless the offsets differ by whole hours" {
+  expect parse("2024-03-05T09Z").at_offset(120).precision == :hour
+  expect parse("2024-03-05T09Z").at_offset(330).precision == :minute
+  expect parse("2024-03-05T09+05:30").at_offset(-210).precision == :hour
+  expect parse("2024-03-05T09.5Z").at_offset(60) == parse("2024-03-05T10.5+01")
+  expect parse("2024-03-05T09Z").at_offset(330).at_offset(0) == parse("2024-03-05T09:00Z")
+
+  half_past = parse("2024-03-05T09.5Z").at_offset(330)
+  expect half_past.precision == :minute and half_past.decimal_places() == 1
+}
+
+test "a timestamp with no offset comes back as it is" {
+  stamp = parse(each("2024-03-05T09:30", "2024-03-05", "2024-W10", "0000", "9999-12-31T23"))
+  expect stamp.at_offset(each(0, 60, -300, 330)) == stamp
+}
+
+test "a timestamp can't be moved outside the years 0000 to 9999" {
+  expect moved("9999-12-31T23:00Z", 59) == "9999-12-31T23:59+00:59"
+  expect parse("9999-12-31T23:00Z").at_offset(60) fails :out_of_range(:year)
+  expect moved("0000-01-01T00:30+01:00", 30) == "0000-01-01T00:00+00:30"
+  expect parse("0000-01-01T00:30+01:00").at_offset(0) fails :out_of_range(:year)
+}
+
+test "a move keeps a million digits" {
+  nines = "9".repeat(1_000_000)
+  expect moved("2024-03-05T09:30:15.{nines}Z", 60) == "2024-03-05T10:30:15.{nines}+01:00"
+}
