@@ -1,5 +1,6 @@
 // A pair of timestamps that are in order.
 
+import time { Offset }
 import ./duration { Duration }
 import ./problem { Problem }
 import ./timestamp { Timestamp, is_earlier, is_time_between, starts_before, time_between }
@@ -22,6 +23,12 @@ pub fn Interval.length(self) -> Duration {
   claim is_time_between(@start, @end, result)
 
   time_between(@start, @end)
+}
+
+// Moves each end as `Timestamp.at_offset` does. An end with no time stays where it is, so if the
+// other end would pass it, this fails with `ends_before_start`.
+pub fn Interval.at_offset(self, offset: Offset) -> Interval fails Problem {
+  between(@start.at_offset(offset), @end.at_offset(offset))
 }
 
 pub fn between(start: Timestamp, end: Timestamp) -> Interval fails Problem {

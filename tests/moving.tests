@@ -1,5 +1,5 @@
 import time { Offset }
-import timestamps { parse }
+import timestamps { parse, parse_interval }
 
 fn moved(text: Str, offset: Offset) -> Text { "{parse(text).at_offset(offset)}" }
 
@@ -59,4 +59,52 @@ test "a timestamp can't be moved outside the years 0000 to 9999" {
 test "a move keeps a million digits" {
   nines = "9".repeat(1_000_000)
   expect moved("2024-03-05T09:30:15.{nines}Z", 60) == "2024-03-05T10:30:15.{nines}+01:00"
+}
+
+fn moved_interval(text: Str, offset: Offset) -> Text { "{parse_interval(text).at_offset(offset)}" }
+
+test moved_interval {
+  "2024-03-05T09:00+01:00/11:30", 0 => "2024-03-05T08:00Z/2024-03-05T10:30Z"
+  "2024-03-05T09Z/T20+05:30", 0     => "2024-03-05T09Z/2024-03-05T14:30Z"
+  "2024-03-05T09Z/T10+01", 0        => "2024-03-05T09Z/2024-03-05T09Z"
+
+  // A duration isn't counted again on the new clock.
+  "2024-03-01T00:00Z/P1M", -300     => "2024-02-29T19:00-05:00/2024-03-31T19:00-05:00"
+}
+
+test "a moved flight is an ordinary interval of the same length" {
+  flight = parse_interval("2024-03-06T00:30+09:00/2024-03-05T17:10-08:00").at_offset(0)
+  expect flight == parse_interval("2024-03-05T15:30Z/2024-03-06T01:10Z")
+  expect "{flight}" == "2024-03-05T15:30Z/2024-03-06T01:10Z"
+  expect "{flight.length()}" == "PT9H40M"
+}
+
+test "an interval with no offset comes back as it is" {
+  interval = parse_interval(each("2024-03-05T09:00/11:30", "2024-03-05/07", "2024-03-05/PT1H"))
+  expect interval.at_offset(each(0, 60, -300)) == interval
+}
+
+test "neither end can be moved outside the years 0000 to 9999" {
+  expect parse_interval("9999-12-31T22:00Z/23:30").at_offset(60) fails :out_of_range(:year)
+  expect parse_interval("0000-01-01T00:30+01:00/02:00").at_offset(0) fails :out_of_range(:year)
+
+  // This would also be reversed.
+  expect parse_interval("0000/0000-01-01T00:30+01:00").at_offset(0) fails :out_of_range(:year)
+}
+
+test "an end with no time stays, so the length changes" {
+  evening = parse_interval("2024-03-05T18:00-05:00/2024-03-06")
+  expect "{evening.at_offset(0)}" == "2024-03-05T23:00Z/2024-03-06"
+  expect "{evening.length()}" == "PT6H" and "{evening.at_offset(0).length()}" == "PT1H"
+}
+
+test "an end can reach one with no time, but can't pass it" {
+  late_start = "2024-03-05T23:00-05:00/2024-03-06"
+  expect moved_interval(late_start, -240) == "2024-03-06T00:00-04:00/2024-03-06"
+  expect moved_interval(late_start, each(-239, 0)) fails :ends_before_start
+  expect moved_interval("2024-03-05T23:00:00.0000001Z/2024-03-06", 60) fails :ends_before_start
+
+  early_end = "2024-03-05/2024-03-05T01:00+02:00"
+  expect moved_interval(early_end, 60) == "2024-03-05/2024-03-05T00:00+01:00"
+  expect moved_interval(early_end, each(59, 0)) fails :ends_before_start
 }
