@@ -2,7 +2,7 @@
 
 part proofs/durations, proofs/marks, proofs/spaces, proofs/styles
 
-import time { Date }
+import time { Date, Offset }
 import ./src/calendar { DateFields }
 import ./src/duration
 import ./src/duration_spelling { spells_duration, spells_with_duration }
@@ -108,6 +108,31 @@ pub proof fn an_interval_is_as_long_as_its_duration(text: Str, permitted: Profil
         )
       }
     }
+  }
+}
+
+// Neither starts before the other, which `is_before` decides to the last digit.
+pub proof fn a_move_keeps_the_instant(stamp: Timestamp, offset: Offset) {
+  claim if stamp.at_offset(offset) returns moved {
+    moved.is_before(stamp) == false
+      and stamp.is_before(moved) == false
+      and moved.moment() == stamp.moment()
+  }
+}
+
+pub proof fn a_move_can_be_undone(stamp: Timestamp, offset: Offset) {
+  claim if stamp.offset is some(first_offset) and stamp.at_offset(offset) returns moved {
+    moved.at_offset(first_offset) returns back
+      and back.date == stamp.date
+      and back.time == stamp.time
+  }
+}
+
+// Unless just one end has an offset, an interval moves whenever its ends do, and keeps its length.
+pub proof fn a_move_keeps_the_length(interval: Interval, offset: Offset) {
+  require (interval.start.offset is none) == (interval.end.offset is none)
+  claim if interval.start.at_offset(offset) succeeds and interval.end.at_offset(offset) succeeds {
+    interval.at_offset(offset) returns moved and moved.length() == interval.length()
   }
 }
 

@@ -28,6 +28,16 @@ pub fn Interval.length(self) -> Duration {
 // Moves each end as `Timestamp.at_offset` does. An end with no time stays where it is, so if the
 // other end would pass it, this fails with `ends_before_start`.
 pub fn Interval.at_offset(self, offset: Offset) -> Interval fails Problem {
+  claim if @start.at_offset(offset) returns start and @end.at_offset(offset) returns end {
+    if is_earlier(end, start) {
+      fails :ends_before_start
+    } else {
+      succeeds and result.start == start and result.end == end
+    }
+  } else {
+    fails :out_of_range(:year)
+  }
+
   between(@start.at_offset(offset), @end.at_offset(offset))
 }
 
