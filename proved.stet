@@ -384,6 +384,10 @@ pub proof fn no_leap_second_is_in_mid_month(text: Str, permitted: Profile) {
   }
 }
 
+pub proof fn no_leap_second_is_moved_to_mid_month(stamp: Timestamp, offset: Offset) {
+  claim if stamp.at_offset(offset) returns moved { not is_mid_month_leap_second(moved) }
+}
+
 spec fn is_mid_month_leap_second(stamp: Timestamp) -> Bool {
   Date { year, month, day } = stamp.date
   stamp.time?.second == 60 and 1 < day < time.days_in_month(year, month)

@@ -38,6 +38,9 @@ pub type Timestamp {
 }
   claim (@time is not none) == (@precision is :hour | :minute | :second)
   claim if @time is none { @offset is none }
+  claim if @time is some(clock) and clock.second == 60 {
+    can_have_leap_second(@date, clock, @offset)
+  }
 
 Timestamp is Equal
 
