@@ -81,7 +81,7 @@ A duration with a `T` beside a year, a month or a week fails with `time_without_
 Every duration needs the form `duration`, and goes with both styles. Its fraction and its comma need the same forms as a time's. A worked-out end needs only the forms for its precision, its fraction and a time with no offset, as if those were written.
 
 ## Results
-An `Interval` has a `start`, an `end` and a `length()`. A refused text fails with a `Problem` (src/problem.stet), which you can match on or print. A `Timestamp` has:
+An `Interval` has a `start`, an `end`, a `length()` and `at_offset(offset)`. A refused text or move fails with a `Problem` (src/problem.stet), which you can match on or print. A `Timestamp` has:
 
 | | |
 |-|-|
@@ -91,6 +91,7 @@ An `Interval` has a `start`, an `end` and a `length()`. A refused text fails wit
 | `precision`, `decimal_places()` | The smallest unit that was written, and the number of digits in its fraction |
 | `moment()` | The `Moment`, rounded down to a microsecond, or none if there's no offset |
 | `moment_assuming(offset)` | The same, with your offset if the text had none |
+| `at_offset(offset)` | The same instant at another offset, as described below |
 | `is_before(other)` | Whether this starts before the other, or none if only one of the two has an offset. If neither has, they're taken to be on one clock |
 
 `==` compares all four fields, so `2024-065` equals `2024-03-05`, but `T09:30` differs from `T09:30:00`.
@@ -99,13 +100,37 @@ A `timestamps.Duration`, which isn't Stet's own `Duration`, has whole `months` (
 
 `length()` is such a duration, of seconds and a fraction alone, from where the start begins to where the end begins. So that of `2024-03-05/07` is `PT48H`. Offsets count only if both ends have one. All of a second 60 counts as the start of the next minute.
 
+## Moving to another offset
+To show several feeds on one clock, call `at_offset` on a timestamp or an interval. The result is an ordinary one, and no profile is involved.
+
+```stet
+import feeds/timestamps
+
+fn main() {
+  stamp = timestamps.parse("2024-03-01T00:30:15.250+01:00")
+  Console.print("{stamp.at_offset(0)}")  // 2024-02-29T23:30:15.250Z
+  Console.print("{stamp.at_offset(-480)}")  // 2024-02-29T15:30:15.250-08:00
+
+  flight = timestamps.parse_interval("2024-03-06T00:30+09:00/2024-03-05T17:10-08:00")
+  Console.print("{flight.at_offset(0)}")  // 2024-03-05T15:30Z/2024-03-06T01:10Z
+}
+```
+
+The offset is a `time.Offset`: the minutes ahead of universal time, from -1439 to 1439. Check a number from outside with `time.Offset.of(minutes)`, which is none beyond that range.
+
+- The date, the hour and the minute move. The second, the fraction and the decimal places stay.
+- The precision stays too, except that an hour becomes a minute unless the two offsets differ by whole hours. So `2024-03-05T09Z` moved to 330 is `2024-03-05T14:30+05:30`.
+- A timestamp with no offset comes back as it is.
+- A result outside the years 0000 to 9999 fails with `out_of_range(year)`.
+- Each end of an interval is treated as it would be by itself. So an end with no time stays while the other moves, which changes the length. If that would reverse the interval, as with `2024-03-05T23:00-05:00/2024-03-06` moved to 0, it fails with `ends_before_start`.
+
 ## What's proved
 These hold for every text. The readers are proved against a grammar that says how fields are written, in src/spelling.stet, src/end_spelling.stet and src/duration_spelling.stet. The laws about the whole package are in proved.stet.
 
 - **What's accepted.** `parse` accepts a text exactly when it fits the grammar, its day, time and offset exist, and the profile permits the forms that are found in it. That covers where `24:00` and a leap second may fall. `parse_interval` accepts a text with no duration exactly when both ends pass those checks, it keeps to one style or the profile has `mixed_styles`, it doesn't end before it starts, and it doesn't have two times of which just one has an offset.
 - **Dates.** All six spellings of a day are accepted by the default profile, and give that day. With the same time after them, any that are accepted give equal timestamps. The first two days of the year 0000 have no week date.
 - **Times.** The time, the offset, the precision and the number of decimal places are exactly those that were written, however long the fraction is.
-- **The second 60.** No timestamp, and neither end of an interval, has it on a day that's neither the first nor the last of its month.
+- **The second 60.** No timestamp, and neither end of an interval, has it on a day that's neither the first nor the last of its month, even after a move.
 - **Missing offsets.** A result of `parse` has an offset exactly when a Z or a sign follows the start of its time, and `moment()` is none without one.
 - **Moments.** `moment()` and `moment_assuming` give the timestamp's instant, rounded down to a microsecond. A leap second gives the last microsecond of its minute. Your offset is used only if the text had none.
 - **Shortened ends.** An end keeps the fields that it gives, and has the start's for the leading ones that it leaves out. If it has a time but gives no offset, it has the start's offset, or none if the start has none. A stray space after the `/` may get a text refused, but never changes its answer.
@@ -114,6 +139,7 @@ These hold for every text. The readers are proved against a grammar that says ho
 - **Durations.** `parse_duration` accepts a text exactly when it fits the grammar, no whole number is above the limit, and the profile permits its forms. The result is exactly as long as was written, and its fraction has no trailing zeros.
 - **Worked-out ends.** An interval with a duration is accepted exactly when each side is accepted alone, none of the three problems of counting arises, and the profile permits the worked-out end. The timestamp is kept as it's read alone. The other end has the date, time, offset, precision and decimal places that the rules above give, and never has the second 60.
 - **Lengths.** `length()` is exactly the time between the ends, as it's described above, and is never negative. If an interval's duration has no years or months, the interval is exactly that long, to the last digit.
+- **Moves.** A moved timestamp names the same instant, to the last digit, and has the offset, the precision and the decimal places that the rules above give. Moving it back always succeeds, and gives the date and the time that it began with. A move of a timestamp or an interval fails exactly when those rules say, and with the problem that they name. Unless just one end has an offset, an interval can be moved whenever both ends can, and keeps its length.
 - **Profiles.** The three ready profiles hold exactly the forms that proved.stet lists. In a timestamp or either end of an interval, none of these gets past a profile that lacks its form: a precision, a fraction, a leap second, a time with no offset, or a `W`, `:`, space, comma, `+`, `Z`, `t` or `z`. Nor does a duration, or its fraction or comma. A text fails with `not_permitted` only if it's well formed and its days and times exist, including a worked-out end.
 - **One style.** If the profile lacks `mixed_styles`, no interval has both compact and punctuated form among the dates, clocks and offsets of its two ends.
 - **Safety.** `parse`, `parse_duration` and `parse_interval` always finish, and nothing in the package panics.
