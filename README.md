@@ -127,26 +127,28 @@ The offset is a `time.Offset`: the minutes ahead of universal time, from -1439 t
 ## What's proved
 These hold for every text. The readers are proved against a grammar that says how fields are written, in src/spelling.stet, src/end_spelling.stet and src/duration_spelling.stet. The laws about the whole package are in proved.stet.
 
-- **What's accepted.** `parse` accepts a text exactly when it fits the grammar, its day, time and offset exist, and the profile permits the forms that are found in it. That covers where `24:00` and a leap second may fall. `parse_interval` accepts a text with no duration exactly when both ends pass those checks, it keeps to one style or the profile has `mixed_styles`, it doesn't end before it starts, and it doesn't have two times of which just one has an offset.
+- **What's accepted.** `parse` accepts a text exactly when it fits the grammar, its day, time and offset exist, and the profile permits the forms that are found in it. That covers where `24:00` and a leap second may fall.
+- **Which intervals are accepted.** One with no duration is accepted exactly when both ends pass those checks, it keeps to one style or the profile has `mixed_styles`, it doesn't end before it starts, and it doesn't have two times of which just one has an offset.
 - **Dates.** All six spellings of a day are accepted by the default profile, and give that day. With the same time after them, any that are accepted give equal timestamps. The first two days of the year 0000 have no week date.
 - **Times.** The time, the offset, the precision and the number of decimal places are exactly those that were written, however long the fraction is.
 - **The second 60.** No timestamp, and neither end of an interval, has it on a day that's neither the first nor the last of its month, even after a move.
 - **Missing offsets.** A result of `parse` has an offset exactly when a Z or a sign follows the start of its time, and `moment()` is none without one.
 - **Moments.** `moment()` and `moment_assuming` give the timestamp's instant, rounded down to a microsecond. A leap second gives the last microsecond of its minute. Your offset is used only if the text had none.
-- **Shortened ends.** An end keeps the fields that it gives, and has the start's for the leading ones that it leaves out. If it has a time but gives no offset, it has the start's offset, or none if the start has none. A stray space after the `/` may get a text refused, but never changes its answer.
+- **Shortened ends.** An end keeps the fields that it gives, and has the start's for the leading ones that it leaves out. If it has a time but gives no offset, it has the start's offset, or none if the start has none. A stray space straight after the `/` may get a text refused, but never changes its answer.
 - **Ambiguous ends.** An end written as `NN-NN` or `NNNN-NN` never comes back with a time, even with a space before it, unless the start's offset is written like `-05`. After any other valid start with a time, such an end with no space fails with `ambiguous_end` under every profile.
-- **Order.** `is_before` gives the true order, to the last digit. No `Interval` ends before it starts, and if both ends have a `moment()`, the end's is never the earlier. An end with no time has no offset, and is compared on the other end's clock. If you give it a different offset with `moment_assuming`, the difference between the moments can come out negative.
+- **Order.** `is_before` gives the true order, to the last digit, or none if just one of the two has an offset. No `Interval` ends before it starts, and if both ends have a `moment()`, the end's is never the earlier. An end with no time has no offset, and is compared on the other end's clock. If you give it a different offset with `moment_assuming`, the difference between the moments can come out negative.
 - **Durations.** `parse_duration` accepts a text exactly when it fits the grammar, no whole number is above the limit, and the profile permits its forms. The result is exactly as long as was written, and its fraction has no trailing zeros.
-- **Worked-out ends.** An interval with a duration is accepted exactly when each side is accepted alone, none of the three problems of counting arises, and the profile permits the worked-out end. The timestamp is kept as it's read alone. The other end has the date, time, offset, precision and decimal places that the rules above give, and never has the second 60.
+- **Worked-out ends.** An interval with a duration is accepted exactly when each side is accepted alone, the missing end can be worked out by the rules under [Durations](#durations), and the profile permits that end. The timestamp is kept as it's read alone. The other end has the date, time, offset, precision and decimal places that the rules above give, and never has the second 60.
 - **Lengths.** `length()` is exactly the time between the ends, as it's described above, and is never negative. If an interval's duration has no years or months, the interval is exactly that long, to the last digit.
 - **Moves.** A moved timestamp names the same instant, to the last digit, and has the offset, the precision and the decimal places that the rules above give. Moving it back always succeeds, and gives the date and the time that it began with. A move of a timestamp or an interval fails exactly when those rules say, and with the problem that they name. Unless just one end has an offset, an interval can be moved whenever both ends can, and keeps its length.
 - **Profiles.** The three ready profiles hold exactly the forms that proved.stet lists. In a timestamp or either end of an interval, none of these gets past a profile that lacks its form: a precision, a fraction, a leap second, a time with no offset, or a `W`, `:`, space, comma, `+`, `Z`, `t` or `z`. Nor does a duration, or its fraction or comma. A text fails with `not_permitted` only if it's well formed and its days and times exist, including a worked-out end.
-- **One style.** If the profile lacks `mixed_styles`, no interval has both compact and punctuated form among the dates, clocks and offsets of its two ends.
-- **Safety.** `parse`, `parse_duration` and `parse_interval` always finish, and nothing in the package panics.
+- **One style.** If the profile lacks `mixed_styles`, no interval has both compact and punctuated form among the dates, clocks and offsets of its two ends. That's proved for an interval with no duration. Beside a duration, finding a mix within the timestamp, as in `2024-03-05T09:30+0100/PT1H`, is only tested.
+- **Safety.** `parse`, `parse_duration` and `parse_interval` always finish, and nothing in the package panics. But your own call panics if it passes an offset beyond 23:59, so check one from outside with `time.Offset.of`.
 
 ## What's only tested
 - That the grammar and the ready profiles agree with ISO 8601 and RFC 3339. The proofs take them as they're written here.
-- Finding the other forms: calendar dates, days of the year, compact form, hyphens, mixed styles in a text for `parse`, offsets that are negative, have no minutes or are a `z`, `24:00`, and the two kinds of shortened end. So is that a text never needs a form that it doesn't use.
+- That a profile keeps out the forms that aren't named above: calendar dates, days of the year, compact form, hyphens, `24:00`, the two kinds of shortened end, and offsets that are negative, have no minutes or are a `z`. The same goes for a mix of styles in a timestamp that's alone or beside a duration.
+- That a text is never refused for a form that it doesn't use.
 - Which `Problem` a refused text fails with, apart from those rules about `ambiguous_end` and `not_permitted`.
 - The printed text of a timestamp, a duration, an interval or a problem.
 - That a long text is read promptly. The tests go up to a million characters.
