@@ -108,3 +108,15 @@ test "an end can reach one with no time, but can't pass it" {
   expect moved_interval(early_end, 60) == "2024-03-05/2024-03-05T00:00+01:00"
   expect moved_interval(early_end, each(59, 0)) fails :ends_before_start
 }
+
+test "an interval with an offset on just one end can't be moved to another" {
+  text = each(
+    "2024-03-05T12:00-05:00/2024-03-06",
+    "2024-03-05T23:00-05:00/2024-03-06",
+    "2024-03-05/2024-03-05T17:00+09:00",
+    "2024-W10/2024-03-08T17:00+01:00",
+    "9999-12-31/9999-12-31T23:00-05:00",
+  )
+  expect moved_interval(text, 0) fails :offset_on_one_end
+  expect moved_interval("2024-03-05/2024-03-05T17:00Z", 1) fails :offset_on_one_end
+}
