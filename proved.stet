@@ -128,11 +128,15 @@ pub proof fn a_move_can_be_undone(stamp: Timestamp, offset: Offset) {
   }
 }
 
-// Unless just one end has an offset, an interval moves whenever its ends do, and keeps its length.
+// Any interval is exactly as long after a move as before, or the move is refused.
 pub proof fn a_move_keeps_the_length(interval: Interval, offset: Offset) {
-  require (interval.start.offset is none) == (interval.end.offset is none)
-  claim if interval.start.at_offset(offset) succeeds and interval.end.at_offset(offset) succeeds {
-    interval.at_offset(offset) returns moved and moved.length() == interval.length()
+  claim if interval.at_offset(offset) returns moved { moved.length() == interval.length() }
+
+  // Unless just one end has an offset, an interval moves whenever its ends do.
+  claim if (interval.start.offset is none) == (interval.end.offset is none)
+      and interval.start.at_offset(offset) succeeds
+      and interval.end.at_offset(offset) succeeds {
+    interval.at_offset(offset) succeeds
   }
 }
 
