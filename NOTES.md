@@ -1,7 +1,7 @@
 # Notes
 
 ## Open questions
-- What should moving an interval give if that would reverse it? Each end is to be treated as it would be by itself, so an end with no time stays while the other moves. `2024-03-05T23:00-05:00/2024-03-06` moved to 0 would then be `2024-03-06T04:00Z/2024-03-06`, which breaks rule 4. For now the rule wins, and just such moves fail with `ends_before_start`.
+None.
 
 ## Rules that must always hold
 1. However I spell a day, I get the same date, even when its week belongs to the neighboring year. A day that doesn't exist is refused, and never rolled over.
@@ -18,6 +18,7 @@
 12. An interval's length is never negative.
 13. A timestamp that I move to another offset names the same instant, to the last digit.
 14. If I move a timestamp back to its first offset, I get the date and the time that I began with.
+15. An interval that I move to another offset is exactly as long as before, or the move is refused.
 
 Rules 1 to 10 also hold for durations and worked-out ends. Taking a month's last day isn't rolling over.
 
@@ -47,5 +48,4 @@ Rules 1 to 10 also hold for durations and worked-out ends. Taking a month's last
 - In an interval with a duration, the profile is asked about the left side, then the right side, and then the worked-out end. Of a duration's own forms, `duration` is reported first.
 - A duration's units need no forms of their own. So `P2W` doesn't need `week_date`, and `PT1H` alone doesn't need `hour_precision`.
 - The limit of 999999999999 is on each number as it's written, and not on their total. So `P999999999999W` is accepted, and prints with more days than can be read back.
-- In moving an interval, an end's `out_of_range(year)` is reported before `ends_before_start`.
 - An hour that a move has made a minute stays a minute. So `T09Z` moved to 330 and back is `T09:00Z`, which has the same date and time, but isn't `==` to it.

@@ -122,7 +122,8 @@ The offset is a `time.Offset`: the minutes ahead of universal time, from -1439 t
 - The precision stays too, except that an hour becomes a minute unless the two offsets differ by whole hours. So `2024-03-05T09Z` moved to 330 is `2024-03-05T14:30+05:30`.
 - A timestamp with no offset comes back as it is.
 - A result outside the years 0000 to 9999 fails with `out_of_range(year)`.
-- Each end of an interval is treated as it would be by itself. So an end with no time stays while the other moves, which changes the length. If that would reverse the interval, as with `2024-03-05T23:00-05:00/2024-03-06` moved to 0, it fails with `ends_before_start`.
+- Each end of an interval moves as it would by itself, and the length stays.
+- But if just one end has an offset, as in `2024-03-05T12:00-05:00/2024-03-06`, a move would change the length. So it fails with `offset_on_one_end`, which comes before `out_of_range(year)`. At the offset that it already has, such an interval comes back as it is. You can still move either end by itself.
 
 ## What's proved
 These hold for every text. The readers are proved against a grammar that says how fields are written, in src/spelling.stet, src/end_spelling.stet and src/duration_spelling.stet. The laws about the whole package are in proved.stet.
@@ -140,7 +141,7 @@ These hold for every text. The readers are proved against a grammar that says ho
 - **Durations.** `parse_duration` accepts a text exactly when it fits the grammar, no whole number is above the limit, and the profile permits its forms. The result is exactly as long as was written, and its fraction has no trailing zeros.
 - **Worked-out ends.** An interval with a duration is accepted exactly when each side is accepted alone, the missing end can be worked out by the rules under [Durations](#durations), and the profile permits that end. The timestamp is kept as it's read alone. The other end has the date, time, offset, precision and decimal places that the rules above give, and never has the second 60.
 - **Lengths.** `length()` is exactly the time between the ends, as it's described above, and is never negative. If an interval's duration has no years or months, the interval is exactly that long, to the last digit.
-- **Moves.** A moved timestamp names the same instant, to the last digit, and has the offset, the precision and the decimal places that the rules above give. Moving it back always succeeds, and gives the date and the time that it began with. A move of a timestamp or an interval fails exactly when those rules say, and with the problem that they name. Unless just one end has an offset, an interval can be moved whenever both ends can, and keeps its length.
+- **Moves.** A moved timestamp names the same instant, to the last digit, and has the offset, the precision and the decimal places that the rules above give. Moving it back always succeeds, and gives the date and the time that it began with. A move of a timestamp or an interval fails exactly when those rules say, and with the problem that they name. A moved interval is exactly as long as before. Unless just one end has an offset, an interval can be moved whenever both ends can.
 - **Profiles.** The three ready profiles hold exactly the forms that proved.stet lists. In a timestamp or either end of an interval, none of these gets past a profile that lacks its form: a precision, a fraction, a leap second, a time with no offset, or a `W`, `:`, space, comma, `+`, `Z`, `t` or `z`. Nor does a duration, or its fraction or comma. A text fails with `not_permitted` only if it's well formed and its days and times exist, including a worked-out end.
 - **One style.** If the profile lacks `mixed_styles`, no interval has both compact and punctuated form among the dates, clocks and offsets of its two ends. That's proved for an interval with no duration. Beside a duration, finding a mix within the timestamp, as in `2024-03-05T09:30+0100/PT1H`, is only tested.
 - **Safety.** `parse`, `parse_duration` and `parse_interval` always finish, and nothing in the package panics. But your own call panics if it passes an offset beyond 23:59, so check one from outside with `time.Offset.of`.
@@ -153,4 +154,4 @@ These hold for every text. The readers are proved against a grammar that says ho
 - The printed text of a timestamp, a duration, an interval or a problem.
 - That a long text is read promptly. The tests go up to a million characters.
 
-None of the rules relies on a check of the answer at run time, except that each interval's ends are compared, so that a reversed one can be refused.
+None of the rules relies on a check of the answer at run time, except that an interval's ends are compared as it's read, so that a reversed one can be refused.

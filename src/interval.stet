@@ -25,20 +25,26 @@ pub fn Interval.length(self) -> Duration {
   time_between(@start, @end)
 }
 
-// Moves each end as `Timestamp.at_offset` does. An end with no time stays where it is, so if the
-// other end would pass it, this fails with `ends_before_start`.
+// Moves each end as `Timestamp.at_offset` does, and keeps the length. If just one end has an
+// offset, it would move without the other, so a move to any other offset is refused.
 pub fn Interval.at_offset(self, offset: Offset) -> Interval fails Problem {
-  claim if @start.at_offset(offset) returns start and @end.at_offset(offset) returns end {
-    if is_earlier(end, start) {
-      fails :ends_before_start
+  claim if (@start.offset is none) != (@end.offset is none) {
+    if @start.offset == offset or @end.offset == offset {
+      succeeds and result == self
     } else {
-      succeeds and result.start == start and result.end == end
+      fails :offset_on_one_end
     }
+  } else if @start.at_offset(offset) returns start and @end.at_offset(offset) returns end {
+    succeeds and result.start == start and result.end == end
   } else {
     fails :out_of_range(:year)
   }
 
-  between(@start.at_offset(offset), @end.at_offset(offset))
+  if (@start.offset, @end.offset) is (some(only), none) | (none, some(only)) and only != offset {
+    fail :offset_on_one_end
+  }
+
+  Interval { start: @start.at_offset(offset), end: @end.at_offset(offset) }
 }
 
 pub fn between(start: Timestamp, end: Timestamp) -> Interval fails Problem {

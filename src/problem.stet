@@ -1,4 +1,4 @@
-// The reasons for which a text is refused.
+// The reasons for which a text or a move is refused.
 
 import ./form { Form }
 
@@ -44,7 +44,7 @@ Problem is Shown {
       :not_permitted(form) => "the profile doesn't permit {form.description}"
       :missing_slash => "expected a / between the start and the end"
       :ambiguous_end => "the end could be a date or a time"
-      :offset_on_one_end => "only one of the two times has an offset, so their order is unknown"
+      :offset_on_one_end => "only one of the two ends has an offset"
       :ends_before_start => "the interval ends before it starts"
     }
   }

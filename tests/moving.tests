@@ -1,5 +1,5 @@
 import time { Offset }
-import timestamps { parse, parse_interval }
+import timestamps { Problem, parse, parse_interval }
 
 fn moved(text: Str, offset: Offset) -> Text { "{parse(text).at_offset(offset)}" }
 
@@ -80,33 +80,20 @@ test "a moved flight is an ordinary interval of the same length" {
 }
 
 test "an interval with no offset comes back as it is" {
-  interval = parse_interval(each("2024-03-05T09:00/11:30", "2024-03-05/07", "2024-03-05/PT1H"))
+  interval = parse_interval(
+    each(
+      "2024-03-05T09:00/11:30",
+      "2024-03-05T12:00/2024-03-06",
+      "2024-03-05/07",
+      "2024-03-05/PT1H",
+    )
+  )
   expect interval.at_offset(each(0, 60, -300)) == interval
 }
 
 test "neither end can be moved outside the years 0000 to 9999" {
   expect parse_interval("9999-12-31T22:00Z/23:30").at_offset(60) fails :out_of_range(:year)
   expect parse_interval("0000-01-01T00:30+01:00/02:00").at_offset(0) fails :out_of_range(:year)
-
-  // This would also be reversed.
-  expect parse_interval("0000/0000-01-01T00:30+01:00").at_offset(0) fails :out_of_range(:year)
-}
-
-test "an end with no time stays, so the length changes" {
-  evening = parse_interval("2024-03-05T18:00-05:00/2024-03-06")
-  expect "{evening.at_offset(0)}" == "2024-03-05T23:00Z/2024-03-06"
-  expect "{evening.length()}" == "PT6H" and "{evening.at_offset(0).length()}" == "PT1H"
-}
-
-test "an end can reach one with no time, but can't pass it" {
-  late_start = "2024-03-05T23:00-05:00/2024-03-06"
-  expect moved_interval(late_start, -240) == "2024-03-06T00:00-04:00/2024-03-06"
-  expect moved_interval(late_start, each(-239, 0)) fails :ends_before_start
-  expect moved_interval("2024-03-05T23:00:00.0000001Z/2024-03-06", 60) fails :ends_before_start
-
-  early_end = "2024-03-05/2024-03-05T01:00+02:00"
-  expect moved_interval(early_end, 60) == "2024-03-05/2024-03-05T00:00+01:00"
-  expect moved_interval(early_end, each(59, 0)) fails :ends_before_start
 }
 
 test "an interval with an offset on just one end can't be moved to another" {
@@ -119,4 +106,37 @@ test "an interval with an offset on just one end can't be moved to another" {
   )
   expect moved_interval(text, 0) fails :offset_on_one_end
   expect moved_interval("2024-03-05/2024-03-05T17:00Z", 1) fails :offset_on_one_end
+}
+
+expect "{Problem.offset_on_one_end}" == "only one of the two ends has an offset"
+
+test "a move is refused alike whether a time would near a bare date, reach it or pass it" {
+  late_start = "2024-03-05T{each("18", "23")}:00-05:00/2024-03-06"
+  expect moved_interval(late_start, each(-240, -239, 0)) fails :offset_on_one_end
+  expect moved_interval("2024-03-05T23:00:00.0000001Z/2024-03-06", 60) fails :offset_on_one_end
+
+  early_end = "2024-03-05/2024-03-05T01:00+02:00"
+  expect moved_interval(early_end, each(60, 59, 0)) fails :offset_on_one_end
+}
+
+test "an offset on just one end is reported before a year that's out of range" {
+  expect moved_interval("0000/0000-01-01T00:30+01:00", 0) fails :offset_on_one_end
+}
+
+test "an interval with an offset on just one end is unchanged at that offset" {
+  afternoon = parse_interval("2024-03-05T12:00-05:00/2024-03-06")
+  expect afternoon.at_offset(-300) == afternoon
+  expect "{afternoon.at_offset(-300).length()}" == "PT12H"
+  expect moved_interval("2024-03-05/2024-03-05T17:00Z", 0) == "2024-03-05/2024-03-05T17:00Z"
+}
+
+test "the end that has the offset can be moved by itself" {
+  afternoon = parse_interval("2024-03-05T12:00-05:00/2024-03-06")
+  expect "{afternoon.start.at_offset(0)}" == "2024-03-05T17:00Z"
+}
+
+test "an end at 24:00 has its start's offset, and so moves with it" {
+  afternoon = parse_interval("2024-03-05T12:00-05:00/24:00").at_offset(0)
+  expect "{afternoon}" == "2024-03-05T17:00Z/2024-03-06T05:00Z"
+  expect "{afternoon.length()}" == "PT12H"
 }
