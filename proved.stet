@@ -31,7 +31,7 @@ spec fn is_in_iso_8601(form: Form) -> Bool {
     :year_precision | :month_precision | :week_precision | :day_precision => true
     :hour_precision | :minute_precision | :second_precision => true
     :hour_fraction | :minute_fraction | :second_fraction | :decimal_comma => true
-    :time_without_offset | :z_offset | :numeric_offset | :hour_offset => true
+    :time_without_offset | :z_offset | :numeric_offset | :hour_offset | :unusual_offset => true
     :end_of_day | :leap_second | :shortened_end | :end_without_hour | :duration => true
     :mixed_styles | :negative_zero_offset | :space_separator | :lower_case => false
   }
@@ -41,7 +41,7 @@ spec fn is_in_iso_8601(form: Form) -> Bool {
 spec fn is_in_rfc_3339(form: Form) -> Bool {
   match form {
     :calendar_date | :punctuated | :second_precision | :second_fraction | :leap_second => true
-    :z_offset | :numeric_offset | :negative_zero_offset | :lower_case => true
+    :z_offset | :numeric_offset | :negative_zero_offset | :unusual_offset | :lower_case => true
     :week_date | :ordinal_date | :compact | :mixed_styles => false
     :year_precision | :month_precision | :week_precision | :day_precision => false
     :hour_precision | :minute_precision | :hour_fraction | :minute_fraction => false
@@ -51,7 +51,7 @@ spec fn is_in_rfc_3339(form: Form) -> Bool {
 }
 
 pub proof fn what_the_ready_profiles_hold(form: Form) {
-  claim unambiguous.permits(form) == (form is not :end_without_hour)
+  claim unambiguous.permits(form) == (form is not (:end_without_hour | :unusual_offset))
   claim iso_8601.permits(form) == is_in_iso_8601(form)
   claim rfc_3339.permits(form) == is_in_rfc_3339(form)
 }
@@ -507,4 +507,7 @@ spec fn is_value_permitted(stamp: Timestamp, profile: Profile) -> Bool {
   is_precision_permitted
     and (stamp.time?.second != 60 or profile.permits(:leap_second))
     and (stamp.time is none or stamp.offset is not none or profile.permits(:time_without_offset))
+    and if stamp.offset is some(offset) {
+      -720 <= offset <= 840 or profile.permits(:unusual_offset)
+    }
 }

@@ -34,9 +34,10 @@ pub type Form = form.Form
 pub type Problem = problem.Problem
 pub type Field = problem.Field
 
-// This has the ways in which feeds depart from ISO 8601. It lacks just one form, since the end of
-// T09:00:00/11:30 is 09:11:30 to the standard, and half past eleven to most people.
-pub const unambiguous: Profile = Profile.of(Form.all).without([:end_without_hour])
+// This has the ways in which feeds depart from ISO 8601. It lacks two forms that most people
+// read differently from the standard, to which the end of T09:00:00/11:30 is 09:11:30, and
+// 09:00-17:00 is one time with an offset.
+pub const unambiguous: Profile = Profile.of(Form.all).without([:end_without_hour, :unusual_offset])
 
 // The forms that ISO 8601 has.
 pub const iso_8601: Profile = Profile.of(Form.all)
@@ -53,6 +54,7 @@ pub const rfc_3339: Profile = Profile.of([
   :negative_zero_offset,
   :lower_case,
   :leap_second,
+  :unusual_offset,
 ])
 
 // Reads a timestamp such as 2024-03-05, 20240305, 2024-W10-2 or 2024-065, which may go on with

@@ -1,4 +1,5 @@
-// The forms that a profile can permit. A text uses several of them, and needs them all.
+// The forms that a profile can permit. A text uses several of them, and needs them all. Of a
+// timestamp's forms that a profile lacks, the one that comes first here is reported.
 
 pub table Form         | description: Str {
   calendar_date        | "a calendar date, as in 2024-03-05"
@@ -37,4 +38,6 @@ pub table Form         | description: Str {
   end_without_hour     | "an end with no T and fewer fields than the start's time, as in T09:00/45"
 
   duration             | "a duration, as in PT1H30M"
+
+  unusual_offset       | "an offset beyond -12:00 or +14:00"
 }

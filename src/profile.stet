@@ -104,7 +104,7 @@ fn has_form(written: Written, form: Form) -> Bool {
     :shortened_end => borrowed is not :nothing
     :end_without_hour => borrowed is :hour
 
-    :duration => false
+    :duration | :unusual_offset => false
   }
 }
 
