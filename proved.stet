@@ -260,9 +260,9 @@ pub proof fn no_date_becomes_a_time(text: Str, permitted: Profile) {
 }
 
 // After any other start with a time, every profile gives the same reason for refusing such an end.
-pub proof fn a_date_after_a_time_is_ambiguous(text: Str, permitted: Profile) {
+pub proof fn a_date_after_a_time_is_ambiguous(text: Str, permitted: Profile, other: Profile) {
   claim if text.cut('/') is (start_text, some(end_text))
-      and parse(start_text) returns start
+      and parse(start_text, other) returns start
       and start.time is not none
       and start_text.bytes is not [.., '-', _, _]
       and has_date_shape(end_text) {
@@ -270,7 +270,7 @@ pub proof fn a_date_after_a_time_is_ambiguous(text: Str, permitted: Profile) {
   }
 
   // This spares the prover a long search through durations.
-  prove if parse(text.cut('/').0) succeeds and has_date_shape(text.cut('/').1 else "") {
+  prove if parse(text.cut('/').0, other) succeeds and has_date_shape(text.cut('/').1 else "") {
     not has_duration(text)
   }
 }
@@ -284,10 +284,10 @@ spec fn has_date_shape(text: [u8]) -> Bool {
 
 // An end that's a timestamp by itself keeps all that it gives. A year or a month is left out, since
 // after 20240305T09-05, 1130 is a time, and 1130-05 is a time with an offset.
-pub proof fn a_whole_end_is_kept(text: Str, end_text: Str, permitted: Profile) {
+pub proof fn a_whole_end_is_kept(text: Str, end_text: Str, permitted: Profile, other: Profile) {
   require text.cut('/').1 is some(after) and after == end_text
   claim if parse_interval(text, permitted) returns interval
-      and parse(end_text) returns alone
+      and parse(end_text, other) returns alone
       and alone.precision is not (:year | :month) {
     interval.end.date == alone.date
       and interval.end.time == alone.time
@@ -295,7 +295,7 @@ pub proof fn a_whole_end_is_kept(text: Str, end_text: Str, permitted: Profile) {
       and (alone.offset is none or interval.end.offset == alone.offset)
   }
 
-  prove if parse(end_text) succeeds { end_text.bytes is not ['P', ..] }
+  prove if parse(end_text, other) succeeds { end_text.bytes is not ['P', ..] }
 
   a_duration_leaves_its_timestamp_alone(text, permitted)
 }

@@ -62,12 +62,12 @@ test "a timestamp reads as the instant that it spells" (
   spelling: Spelling,
   offset: time.Offset?,
 ) {
-  stamp = parse(fields(sample, spelling).join("") + offset_text(offset))
+  stamp = parse(fields(sample, spelling).join("") + offset_text(offset), everything)
   expect stamp.offset == offset
   expect stamp.moment_assuming(0).micros()
     == micros(sample, spelling) - (offset else 0) * 60_000_000
 
-  shown = parse("{stamp}")
+  shown = parse("{stamp}", everything)
   expect shown.date == stamp.date and shown.time == stamp.time and shown.offset == stamp.offset
 }
 
@@ -77,7 +77,7 @@ test "a moved timestamp names the same instant, and can be moved back" (
   from: time.Offset,
   to: time.Offset,
 ) {
-  stamp = parse(fields(sample, spelling).join("") + offset_text(from))
+  stamp = parse(fields(sample, spelling).join("") + offset_text(from), everything)
   moved = stamp.at_offset(to)
   expect moved.offset == to and moved.decimal_places() == stamp.decimal_places()
   expect moved.moment_assuming(0).micros() == micros(sample, spelling) - from * 60_000_000
@@ -98,9 +98,9 @@ test "an interval is refused exactly when it's reversed" (
     micros(end, spellings.1) - micros(start, spellings.0) + (offsets.0 - offsets.1) * 60_000_000
 
   if length < 0 {
-    expect parse_interval("{start_text}/{end_text}") fails :ends_before_start
+    expect parse_interval("{start_text}/{end_text}", everything) fails :ends_before_start
   } else {
-    expect parse_interval("{start_text}/{end_text}").end == parse(end_text)
+    expect parse_interval("{start_text}/{end_text}", everything).end == parse(end_text, everything)
   }
 }
 
@@ -121,7 +121,7 @@ test "an interval's length is the time between its ends" (
     + (offsets.0 - offsets.1) * 60_000_000
 
   text = if apart < 0 { "{b}/{a}" } else { "{a}/{b}" }
-  expect micros_of(parse_interval(text).length()) == apart.abs()
+  expect micros_of(parse_interval(text, everything).length()) == apart.abs()
 }
 
 data Span { months: u8, days: u8, clock: [u16; 3], clock_fields: FieldCount, fraction: Millionths? }
@@ -171,7 +171,8 @@ test "a worked-out end is where a walk through the calendar ends" (
 ) {
   given = fields(sample, spelling).join("") + offset_text(offset)
   interval = parse_interval(
-    if is_forwards { "{given}/{span_text(span)}" } else { "{span_text(span)}/{given}" }
+    if is_forwards { "{given}/{span_text(span)}" } else { "{span_text(span)}/{given}" },
+    everything,
   )
   (kept, worked_out, step) = if is_forwards {
     (interval.start, interval.end, 1)
@@ -181,7 +182,7 @@ test "a worked-out end is where a walk through the calendar ends" (
 
   days_in_months = (walk_months(sample.day, span.months, step) - sample.day).abs()
   length = days_in_months * 86_400_000_000 + span_micros(span)
-  expect kept == parse(given) and worked_out.offset == offset
+  expect kept == parse(given, everything) and worked_out.offset == offset
   expect worked_out.moment_assuming(0).micros()
     == micros(sample, spelling) - (offset else 0) * 60_000_000 + step * length
   expect micros_of(interval.length()) == length
@@ -213,7 +214,7 @@ test "leaving out the fields that the ends share changes nothing" (
         expect parse_interval(text, everything) fails :ends_before_start
       } else {
         expect parse_interval(text, everything).end
-          == parse(end_fields.join("") + offset_text(offset))
+          == parse(end_fields.join("") + offset_text(offset), everything)
       }
     }
   }

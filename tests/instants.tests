@@ -1,7 +1,11 @@
 import time
-import timestamps { parse }
+import timestamps { Profile, parse, unambiguous }
 
-fn moment(text: Str) -> Moment { parse(text).moment() else panic("it has an offset") }
+const any_offset: Profile = unambiguous.allowing([:unusual_offset])
+
+fn moment(text: Str) -> Moment {
+  parse(text, any_offset).moment() else panic("it has an offset")
+}
 
 fn utc(text: Str) -> Moment { time.parse(text) else panic("that's RFC 3339") }
 
@@ -55,9 +59,9 @@ test "a moved timestamp is what std writes at that offset" (
   to: time.Offset,
 ) {
   instant = time.Timestamp.of(Moment.from_ms(millis))
-  stamp = parse(instant.format_with_offset(from))
+  stamp = parse(instant.format_with_offset(from), any_offset)
   if time.min_millis <= millis + to * 60_000 <= time.max_millis {
-    expect stamp.at_offset(to) == parse(instant.format_with_offset(to))
+    expect stamp.at_offset(to) == parse(instant.format_with_offset(to), any_offset)
   } else {
     expect stamp.at_offset(to) fails :out_of_range(:year)
   }

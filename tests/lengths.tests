@@ -1,6 +1,8 @@
-import timestamps { parse_duration, parse_interval }
+import timestamps { Profile, parse_duration, parse_interval, unambiguous }
 
-fn length(text: Str) -> Text { "{parse_interval(text).length()}" }
+const any_offset: Profile = unambiguous.allowing([:unusual_offset])
+
+fn length(text: Str) -> Text { "{parse_interval(text, any_offset).length()}" }
 
 test length {
   "2024-03-05/07"                                      => "PT48H"

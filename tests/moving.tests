@@ -1,7 +1,9 @@
 import time { Offset }
-import timestamps { Problem, parse, parse_interval }
+import timestamps { Problem, Profile, parse, parse_interval, unambiguous }
 
-fn moved(text: Str, offset: Offset) -> Text { "{parse(text).at_offset(offset)}" }
+const any_offset: Profile = unambiguous.allowing([:unusual_offset])
+
+fn moved(text: Str, offset: Offset) -> Text { "{parse(text, any_offset).at_offset(offset)}" }
 
 test moved {
   "2024-03-05T09:30+01:00", 0        => "2024-03-05T08:30Z"

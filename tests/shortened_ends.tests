@@ -127,8 +127,11 @@ expect "{Problem.ambiguous_end}" == "the end could be a date or a time"
 test "after an offset like -05, an end that looks like a time with such an offset is one" {
   expect end_of("2024-03-05T09-05/11-05") == "2024-03-05T11-05:00"
   expect end_of("20240310T0100-05/0400-04") == "2024-03-10T04:00-04:00"
-  expect end_of("2024-03-05T09{each("-05", "-00")}/{each("", " ")}12-20") == "2024-03-05T12-20:00"
   expect parse_interval("2024-03-05T09:00-05/2024-04") fails :ambiguous_end
+
+  text = "2024-03-05T09{each("-05", "-00")}/{each("", " ")}12-20"
+  any_offset = unambiguous.allowing([:unusual_offset])
+  expect "{parse_interval(text, any_offset).end}" == "2024-03-05T12-20:00"
 }
 
 test "an end isn't ambiguous if it has any other shape, or its start has no time" {

@@ -40,7 +40,9 @@ test "a missing offset isn't universal time" {
   expect parse("2024-03-05T09:30") != parse("2024-03-05T09:30Z")
 }
 
-fn offset(text: Str) -> Int? { parse("2024-03-05T09:30{text}").offset }
+fn offset(text: Str) -> Int? {
+  parse("2024-03-05T09:30{text}", unambiguous.allowing([:unusual_offset])).offset
+}
 
 test offset {
   "Z"      => 0
