@@ -19,6 +19,7 @@ None.
 13. A timestamp that I move to another offset names the same instant, to the last digit.
 14. If I move a timestamp back to its first offset, I get the date and the time that I began with.
 15. An interval that I move to another offset is exactly as long as before, or the move is refused.
+16. If my profile lacks `unusual_offset`, no text gives me a timestamp or an end with an offset below -12:00 or above +14:00.
 
 Rules 1 to 10 also hold for durations and worked-out ends. Taking a month's last day isn't rolling over.
 

@@ -48,9 +48,11 @@ demo/main.stet says what any text means. Build it with `stet build demo/main.ste
 
 Years run from 0000 to 9999. Repeating or open-ended intervals, times with no date and names of time zones are refused.
 
+An offset may be up to 23:59 either way. But no place keeps one below -12:00 or above +14:00, so those need the form `unusual_offset`, which the default profile lacks. That's why the opening hours `2024-03-05 09:00-17:00` fail with `not_permitted(unusual_offset)`. The text can't always settle this, so `2024-03-05 09:00-11:00` is read as 09:00 at the offset -11:00, and not as a range of hours.
+
 After a start with a time, an end with no T is a time if it looks like one. But an end that's exactly `NN-NN` or `NNNN-NN`, as in `2024-03-05T09Z/12-20`, could be a date or a time with an offset, so it fails with `ambiguous_end` under every profile.
 
-That rule has a limit. It doesn't apply if the start's own offset is a minus sign and just two digits, as in `2024-03-05T09-05/11-05`. After such a start, `/12-20` is still a time, 12:00-20:00, just as `/1231` is 12:31 after the compact start `20240305T0900`. Writing the T removes the doubt: `/T12-20` is a time, and `/12-20T09` is on December 20. NOTES.md has the finer rules.
+That rule has a limit. It doesn't apply if the start's own offset is a minus sign and just two digits, as in `2024-03-05T09-05/11-05`. After such a start, `/12-10` is still a time, 12:00-10:00, just as `/1231` is 12:31 after the compact start `20240305T0900`. So is `/12-20`, though the default profile refuses its offset. Writing the T removes the doubt: `/T12-10` is a time, and `/12-10T09` is on December 10. NOTES.md has the finer rules.
 
 ## Durations
 A duration is `P`, then numbers marked `Y`, `M` and `D`, then optionally `T` and numbers marked `H`, `M` and `S`. The parts come in that order, each once at most. There's at least one, and at least one after a `T`. Weeks stand alone, as in `P2W`. Only a last part after the `T` may have a fraction. Anything else, including signs, spaces and lower case, fails with `malformed_duration`. In a well-formed duration, a whole number above 999999999999 fails with `out_of_range(duration)`.
@@ -74,9 +76,11 @@ A duration with a `T` beside a year, a month or a week fails with `time_without_
 
 | Profile | It permits |
 |-|-|
-| `unambiguous`, the default | Every form but an end that leaves out the hour, as in `T09:00:00/11:30` |
+| `unambiguous`, the default | Every form but an end that leaves out the hour, as in `T09:00:00/11:30`, and an offset beyond -12:00 or +14:00 |
 | `iso_8601` | The standard's forms. So no space for the T, lower case, `-00:00` or mix of compact and punctuated form in a timestamp or a whole interval |
 | `rfc_3339` | Only the likes of `2024-03-05T09:30:15.25+01:00`, and so no durations |
+
+`iso_8601` and `rfc_3339` have `unusual_offset`, and a profile that you list has it only if you name it. Of one timestamp's forms, it's reported last.
 
 Every duration needs the form `duration`, and goes with both styles. Its fraction and its comma need the same forms as a time's. A worked-out end needs only the forms for its precision, its fraction and a time with no offset, as if those were written.
 
@@ -116,7 +120,7 @@ fn main() {
 }
 ```
 
-The offset is a `time.Offset`: the minutes ahead of universal time, from -1439 to 1439. Check a number from outside with `time.Offset.of(minutes)`, which is none beyond that range.
+The offset is a `time.Offset`: the minutes ahead of universal time, from -1439 to 1439. Check a number from outside with `time.Offset.of(minutes)`, which is none beyond that range. If you move a value beyond -12:00 or +14:00, reading its printed text back takes a profile with `unusual_offset`.
 
 - The date, the hour and the minute move. The second, the fraction and the decimal places stay.
 - The precision stays too, except that an hour becomes a minute unless the two offsets differ by whole hours. So `2024-03-05T09Z` moved to 330 is `2024-03-05T14:30+05:30`.
@@ -142,7 +146,7 @@ These hold for every text. The readers are proved against a grammar that says ho
 - **Worked-out ends.** An interval with a duration is accepted exactly when each side is accepted alone, the missing end can be worked out by the rules under [Durations](#durations), and the profile permits that end. The timestamp is kept as it's read alone. The other end has the date, time, offset, precision and decimal places that the rules above give, and never has the second 60.
 - **Lengths.** `length()` is exactly the time between the ends, as it's described above, and is never negative. If an interval's duration has no years or months, the interval is exactly that long, to the last digit.
 - **Moves.** A moved timestamp names the same instant, to the last digit, and has the offset, the precision and the decimal places that the rules above give. Moving it back always succeeds, and gives the date and the time that it began with. A move of a timestamp or an interval fails exactly when those rules say, and with the problem that they name. A moved interval is exactly as long as before. Unless just one end has an offset, an interval can be moved whenever both ends can.
-- **Profiles.** The three ready profiles hold exactly the forms that proved.stet lists. In a timestamp or either end of an interval, none of these gets past a profile that lacks its form: a precision, a fraction, a leap second, a time with no offset, or a `W`, `:`, space, comma, `+`, `Z`, `t` or `z`. Nor does a duration, or its fraction or comma. A text fails with `not_permitted` only if it's well formed and its days and times exist, including a worked-out end.
+- **Profiles.** The three ready profiles hold exactly the forms that proved.stet lists. In a timestamp or either end of an interval, none of these gets past a profile that lacks its form: a precision, a fraction, a leap second, a time with no offset, an offset below -12:00 or above +14:00, or a `W`, `:`, space, comma, `+`, `Z`, `t` or `z`. Nor does a duration, or its fraction or comma. A text fails with `not_permitted` only if it's well formed and its days and times exist, including a worked-out end.
 - **One style.** If the profile lacks `mixed_styles`, no interval has both compact and punctuated form among the dates, clocks and offsets of its two ends. That's proved for an interval with no duration. Beside a duration, finding a mix within the timestamp, as in `2024-03-05T09:30+0100/PT1H`, is only tested.
 - **Safety.** `parse`, `parse_duration` and `parse_interval` always finish, and nothing in the package panics. But your own call panics if it passes an offset beyond 23:59, so check one from outside with `time.Offset.of`.
 

@@ -104,7 +104,9 @@ fn has_form(written: Written, form: Form) -> Bool {
     :shortened_end => borrowed is not :nothing
     :end_without_hour => borrowed is :hour
 
-    :duration | :unusual_offset => false
+    :duration => false
+
+    :unusual_offset => time?.offset is some(offset) and is_unusual(offset)
   }
 }
 
@@ -120,6 +122,12 @@ fn has_fraction_of(written: Written, unit: Unit) -> Bool {
 
 fn is_negative_zero(offset: WrittenOffset) -> Bool {
   offset.mark == '-' and offset.size is some(size) and size.hour == 0 and size.minute == 0
+}
+
+// No place keeps such an offset, so the text more likely means something else, as 09:00-17:00 does.
+fn is_unusual(offset: WrittenOffset) -> Bool {
+  max_hours = if offset.mark == '-' { 12 } else { 14 }
+  offset.size is some(size) and size.hour * 60 + size.minute > max_hours * 60
 }
 
 pub fn check_duration_forms(written: WrittenDuration, profile: Profile) fails Problem {
