@@ -52,7 +52,9 @@ An offset may be up to 23:59 either way. But no place keeps one below -12:00 or 
 
 After a start with a time, an end with no T is a time if it looks like one. But an end that's exactly `NN-NN` or `NNNN-NN`, as in `2024-03-05T09Z/12-20`, could be a date or a time with an offset, so it fails with `ambiguous_end` under every profile.
 
-That rule has a limit. It doesn't apply if the start's own offset is a minus sign and just two digits, as in `2024-03-05T09-05/11-05`. After such a start, `/12-10` is still a time, 12:00-10:00, just as `/1231` is 12:31 after the compact start `20240305T0900`. So is `/12-20`, though the default profile refuses its offset. Writing the T removes the doubt: `/T12-10` is a time, and `/12-10T09` is on December 10. NOTES.md has the finer rules.
+That rule has a limit. It doesn't apply if the start's own offset is a minus sign and just two digits, as in `2024-03-05T09-05/11-05`. After such a start, `/12-10` is still a time, 12:00-10:00, just as `/1231` is 12:31 after the compact start `20240305T0900`. So is `/12-20`, though the default profile refuses its offset. Writing the T removes the doubt: `/T12-10` is a time, and `/12-10T09` is on December 10.
+
+After a start with no time, four digits that aren't a shortened date are a year, so `2024W102/2130` ends in 2130. Write `/T2130` for the time. NOTES.md has the finer rules.
 
 ## Durations
 A duration is `P`, then numbers marked `Y`, `M` and `D`, then optionally `T` and numbers marked `H`, `M` and `S`. The parts come in that order, each once at most. There's at least one, and at least one after a `T`. Weeks stand alone, as in `P2W`. Only a last part after the `T` may have a fraction. Anything else, including signs, spaces and lower case, fails with `malformed_duration`. In a well-formed duration, a whole number above 999999999999 fails with `out_of_range(duration)`.
@@ -99,6 +101,10 @@ An `Interval` has a `start`, an `end`, a `length()` and `at_offset(offset)`. A r
 | `is_before(other)` | Whether this starts before the other, or none if only one of the two has an offset. If neither has, they're taken to be on one clock |
 
 `==` compares all four fields, so `2024-065` equals `2024-03-05`, but `T09:30` differs from `T09:30:00`.
+
+Printing a fraction of an hour or a minute keeps the instant, but the text is read back with the precision of a second. So `2024-03-05T09.5Z` prints as `2024-03-05T09:30:00.0Z`, which isn't `==` to it once it's read.
+
+A moment can fall outside the years 0000 to 9999, as that of `9999-12-31T23:59:59-05:00` does. The standard functions that format it or take its date, such as `time.format` and `time.date`, then clamp it without warning.
 
 A `timestamps.Duration`, which isn't Stet's own `Duration`, has whole `months` (12 to a year), `days` (7 to a week) and `seconds`, and the exact `fraction` of a second, without trailing zeros. `==` compares those four, so `PT1,5H` equals `PT90M`, but `PT24H` differs from `P1D`. It prints without its zero parts, or as `PT0S`, and hours never become days. So `P18M` prints as `P1Y6M`, and `P2W` as `P14D`.
 

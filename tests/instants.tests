@@ -29,6 +29,19 @@ test "a moment is rounded down" {
   expect moment("2016-12-31T23:59:60.5Z") == utc("2017-01-01T00:00:00Z") - 1us
 }
 
+test "a moment can be after the year 9999, where std clamps it" {
+  late = moment("9999-12-31T23:59:59-05:00")
+  expect late == utc("9999-12-31T23:59:59Z") + 5h
+  expect time.format(late).starts_with("9999-12-31T23:59:59") and time.date(late).year == 9999
+}
+
+test "a printed fraction of an hour or a minute is read back as the same instant, to the second" {
+  stamp = parse(each("2024-03-05T09.5Z", "2024-03-05T09:30.25Z"))
+  read_back = parse("{stamp}")
+  expect read_back.moment() == stamp.moment()
+  expect read_back.precision == :second and read_back != stamp
+}
+
 fn is_before(a: Str, b: Str) -> Bool? { parse(a).is_before(parse(b)) }
 
 test is_before {

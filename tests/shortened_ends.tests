@@ -100,6 +100,11 @@ test "a whole date after a time isn't mistaken for a time" {
   expect parse_interval("{start}/{end}").end == parse(end)
 }
 
+test "after a start with no time, four digits that aren't a shortened date are a year" {
+  expect end_of("2024W102/2130") == "2130"
+  expect end_of("2024W102/T2130") == "2024-03-05T21:30"
+}
+
 test "an end that could be a time or a year is refused" {
   expect parse_interval("2024-03-05T09:00Z/{each("2025", "1130", "2024-04")}") fails :ambiguous_end
 }
