@@ -78,7 +78,7 @@ A duration with a `T` beside a year, a month or a week fails with `time_without_
 
 | Profile | It permits |
 |-|-|
-| `unambiguous`, the default | Every form but an end that leaves out the hour, as in `T09:00:00/11:30`, and an offset beyond -12:00 or +14:00 |
+| `unambiguous`, the default | Every form but two: an end that leaves out the hour, as in `T09:00:00/11:30`, and an offset beyond -12:00 or +14:00 |
 | `iso_8601` | The standard's forms. So no space for the T, lower case, `-00:00` or mix of compact and punctuated form in a timestamp or a whole interval |
 | `rfc_3339` | Only the likes of `2024-03-05T09:30:15.25+01:00`, and so no durations |
 

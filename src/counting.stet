@@ -22,7 +22,7 @@ pub fn time_between(start: Timestamp, end: Timestamp) -> Duration {
   (carry, rest) = end_fraction.plus(-1, start_fraction, places)
   seconds = minutes_between(start, end) * 60 + end.second() - start.second()
   proof scaling_keeps_order(end_fraction.digits, start_fraction.digits, places)
-  prove seconds + carry >= 0
+  prove seconds + carry >= 0  // The ends are in order, so there's a second for any borrow.
   duration.of_seconds(seconds + carry, rest)
 }
 
