@@ -81,6 +81,18 @@ test "a moved flight is an ordinary interval of the same length" {
   expect "{flight.length()}" == "PT9H40M"
 }
 
+test "an interval that ends in a leap second keeps its length" {
+  interval = parse_interval("2016-12-31T23:59:59Z/23:59:60.5").at_offset(540)
+  expect "{interval}" == "2017-01-01T08:59:59+09:00/2017-01-01T08:59:60.5+09:00"
+  expect "{interval.length()}" == "PT1S"
+}
+
+test "an interval with a worked-out start keeps its length" {
+  interval = parse_interval("PT1H/2024-03-05T00Z").at_offset(330)
+  expect "{interval}" == "2024-03-05T04:30+05:30/2024-03-05T05:30+05:30"
+  expect "{interval.length()}" == "PT1H"
+}
+
 test "an interval with no offset comes back as it is" {
   interval = parse_interval(
     each(

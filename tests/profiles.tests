@@ -211,6 +211,12 @@ test "RFC 3339 refuses what its grammar doesn't have" {
   expect parse(text, rfc_3339) fails :not_permitted(_)
 }
 
+test "of several forms that a profile lacks, the first in the table of forms is reported" {
+  expect parse("2024W102t0930", rfc_3339) fails :not_permitted(:week_date)
+  expect parse("20240305t0930", rfc_3339) fails :not_permitted(:compact)
+  expect parse("2024-03-05 09:30", rfc_3339) fails :not_permitted(:minute_precision)
+}
+
 test "RFC 3339 has no shortened ends" {
   text = "2024-03-05T09:00:00Z/{each("11:30:00Z", "06T11:30:00Z", "2024-03-06T11:30:00", "45Z")}"
   expect parse_interval(text, rfc_3339) fails :not_permitted(:shortened_end)

@@ -250,3 +250,11 @@ test "a space after the slash is a T if the end has as many fields as the start"
   (start, end) = each(("09", "11"), ("09", "11:30"), ("09:00", "11:30"), ("09:00:00", "11:30:15"))
   expect end_of("2024-03-05T{start}/ {end}") == "2024-03-05T{end}"
 }
+
+test "after a space, a malformed time is reported even if it has too few fields" {
+  expect parse_interval("2024-03-05T09:00/ 15+01") fails :malformed_date
+  expect parse_interval("2024-03-05T09:00/ 15+1") fails :malformed_offset
+
+  text = each("2024-03-05T09:00/ 15.", "2024-03-05/ 11:3", "2024-03-05T09:00/ 06T11:30")
+  expect parse_interval(text) fails :malformed_time
+}

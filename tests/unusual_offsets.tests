@@ -35,6 +35,11 @@ test offset {
   "2024-03-05 09:00-11:00" => -660
 }
 
+test "a range of hours that ends by 12:00 is read as one timestamp" {
+  night_shift = parse("2024-03-05 22:00-06:00")
+  expect "{night_shift}" == "2024-03-05T22:00-06:00" and night_shift.offset == -360
+}
+
 test "an offset is unusual exactly when it's below -12:00 or above +14:00, however it's spelled" {
   for minutes in -1439..=1439 {
     hour = "{if minutes < 0 { "-" } else { "+" }}{(minutes.abs() / 60).zero_pad(2)}"

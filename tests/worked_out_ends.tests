@@ -174,6 +174,19 @@ test "the profile is asked about the left side, the right side and then the work
     == :not_permitted(:decimal_comma)
 }
 
+test "a duration's fraction is reported before its comma" {
+  profile = unambiguous.without([:hour_fraction, :decimal_comma])
+  expect refusal("2024-03-05T09Z/PT1,5H", profile) == :not_permitted(:hour_fraction)
+}
+
+test "a worked-out end's precision is reported before its missing offset or its fraction" {
+  expect refusal("2024-03-05/PT12H", unambiguous.without([:hour_precision, :time_without_offset]))
+    == :not_permitted(:hour_precision)
+
+  no_minutes = unambiguous.without([:minute_precision, :minute_fraction])
+  expect refusal("2024-03-05T09.5Z/PT1M", no_minutes) == :not_permitted(:minute_precision)
+}
+
 test "a fraction of a million digits is counted to its last digit" {
   nines = "9".repeat(1_000_000)
   interval = parse_interval("2024-03-05T00:00:00Z/PT0.{nines}S")
