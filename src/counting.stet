@@ -83,7 +83,7 @@ pub fn count_from(
   Timestamp { date, time: clock, offset: stamp.offset, precision }
 }
 
-pub fn last_unit(written: WrittenDuration) -> Precision {
+fn last_unit(written: WrittenDuration) -> Precision {
   if written.time is some(parts) { return clock_precision(parts.last_unit()) }
   if written.date.days is not none { return :day }
   if written.date.weeks is not none { return :week }

@@ -4,7 +4,7 @@ import ./duration_syntax { WrittenDuration }
 import ./form { Form }
 import ./problem { Problem }
 import ./syntax { Style, Unit, Written, WrittenOffset }
-import ./timestamp { Precision, Timestamp, last_unit }
+import ./timestamp { Precision, Timestamp, clock_unit, precision_of }
 
 pub data Profile { forms: Set<Form> }
 
@@ -30,17 +30,22 @@ pub fn Profile.without(self, forms: [Form]) -> Profile {
   Profile { forms: @forms.difference(Set.of(forms)) }
 }
 
+fn check_form(form: Form, profile: Profile) fails Problem {
+  if not profile.permits(form) { fail :not_permitted(form) }
+}
+
 pub fn check_forms(written: Written, profile: Profile) fails Problem {
   claim succeeds == is_permitted(written, profile)
 
+  last_unit = forms_of_last_unit(written)
   for form in Form.all {
-    if has_form(written, form) and not profile.permits(form) { fail :not_permitted(form) }
+    if has_form(written, last_unit, form) { check_form(form, profile) }
   }
 }
 
 pub spec fn is_permitted(written: Written, profile: Profile) -> Bool {
   every form: Form {
-    if has_form(written, form) { profile.permits(form) }
+    if has_form(written, forms_of_last_unit(written), form) { profile.permits(form) }
   }
 }
 
@@ -50,9 +55,7 @@ pub fn check_styles(start: Written, end: Written, profile: Profile) fails Proble
 
   has_compact = has_style(start, :compact) or has_style(end, :compact)
   has_punctuated = has_style(start, :punctuated) or has_style(end, :punctuated)
-  if has_compact and has_punctuated and not profile.permits(:mixed_styles) {
-    fail :not_permitted(:mixed_styles)
-  }
+  if has_compact and has_punctuated { check_form(:mixed_styles, profile) }
 }
 
 pub spec fn are_in_one_style(start: Written, end: Written) -> Bool {
@@ -66,7 +69,37 @@ pub spec fn fits_style(written: Written, style: Style) -> Bool {
   every used in [written.date.style, clock_style, offset_style] { used == style or used is :either }
 }
 
-fn has_form(written: Written, form: Form) -> Bool {
+table precision_form(precision: Precision) -> Form {
+  :year   => :year_precision
+  :month  => :month_precision
+  :week   => :week_precision
+  :day    => :day_precision
+  :hour   => :hour_precision
+  :minute => :minute_precision
+  :second => :second_precision
+}
+
+table fraction_form(unit: Unit) -> Form {
+  :hour   => :hour_fraction
+  :minute => :minute_fraction
+  :second => :second_fraction
+}
+
+// The forms for a timestamp's smallest unit, and for any fraction of that unit.
+data UnitForms { precision: Form, fraction: Form? }
+
+fn forms_of_last_unit(written: Written) -> UnitForms {
+  fraction = if written.time is some(time) and time.decimals is not none {
+    fraction_form(time.clock.last)
+  } else {
+    none
+  }
+
+  UnitForms { precision: precision_form(precision_of(written)), fraction }
+}
+
+// The last unit's forms are passed in, since finding them again for each form is slower.
+fn has_form(written: Written, last_unit: UnitForms, form: Form) -> Bool {
   Written { date, time, borrowed } = written
   match form {
     :calendar_date => date.fields is :year(_) | :month(_, _) | :calendar_day(_, _, _)
@@ -77,17 +110,10 @@ fn has_form(written: Written, form: Form) -> Bool {
     :punctuated => has_style(written, :punctuated)
     :mixed_styles => has_style(written, :compact) and has_style(written, :punctuated)
 
-    :year_precision => date.fields is :year(_)
-    :month_precision => date.fields is :month(_, _)
-    :week_precision => date.fields is :week(_, _)
-    :day_precision => date.fields.is_day() and time is none
-    :hour_precision => time?.clock.last == :hour
-    :minute_precision => time?.clock.last == :minute
-    :second_precision => time?.clock.last == :second
+    :year_precision | :month_precision | :week_precision | :day_precision | :hour_precision
+      | :minute_precision | :second_precision => form == last_unit.precision
 
-    :hour_fraction => has_fraction_of(written, :hour)
-    :minute_fraction => has_fraction_of(written, :minute)
-    :second_fraction => has_fraction_of(written, :second)
+    :hour_fraction | :minute_fraction | :second_fraction => form == last_unit.fraction
     :decimal_comma => time?.decimals?.mark == ','
 
     :time_without_offset => time is not none and time?.offset is none
@@ -104,6 +130,7 @@ fn has_form(written: Written, form: Form) -> Bool {
     :shortened_end => borrowed is not :nothing
     :end_without_hour => borrowed is :hour
 
+    // A timestamp is never a duration. `check_duration_forms` asks for this form.
     :duration => false
 
     :unusual_offset => time?.offset is some(offset) and is_unusual(offset)
@@ -114,10 +141,6 @@ fn has_style(written: Written, style: Style) -> Bool {
   written.date.style == style
     or written.time?.clock.style == style
     or written.time?.offset?.size?.style == style
-}
-
-fn has_fraction_of(written: Written, unit: Unit) -> Bool {
-  written.time is some(time) and time.decimals is not none and time.clock.last == unit
 }
 
 fn is_negative_zero(offset: WrittenOffset) -> Bool {
@@ -134,8 +157,8 @@ pub fn check_duration_forms(written: WrittenDuration, profile: Profile) fails Pr
   claim succeeds == is_duration_permitted(written, profile)
 
   check_form(:duration, profile)
-  if written.time?.decimals() is some(decimals) {
-    check_fraction_form(last_unit(written), profile)
+  if written.time is some(time) and time.decimals() is some(decimals) {
+    check_form(fraction_form(time.last_unit()), profile)
     if decimals.mark == ',' { check_form(:decimal_comma, profile) }
   }
 }
@@ -157,8 +180,10 @@ pub fn check_worked_out_forms(stamp: Timestamp, profile: Profile) fails Problem 
   claim succeeds == is_worked_out_permitted(stamp, profile)
 
   check_form(precision_form(stamp.precision), profile)
-  if stamp.decimal_places() > 0 { check_fraction_form(stamp.precision, profile) }
-  if stamp.time is not none and stamp.offset is none { check_form(:time_without_offset, profile) }
+
+  unit = clock_unit(stamp.precision) else return
+  if stamp.decimal_places() > 0 { check_form(fraction_form(unit), profile) }
+  if stamp.offset is none { check_form(:time_without_offset, profile) }
 }
 
 pub spec fn is_worked_out_permitted(stamp: Timestamp, profile: Profile) -> Bool {
@@ -169,27 +194,4 @@ pub spec fn is_worked_out_permitted(stamp: Timestamp, profile: Profile) -> Bool 
       :minute => profile.permits(:minute_fraction)
       else => profile.permits(:second_fraction)
     })
-}
-
-fn check_fraction_form(unit: Precision, profile: Profile) fails Problem {
-  match unit {
-    :year | :month | :week | :day => {}
-    :hour => check_form(:hour_fraction, profile)
-    :minute => check_form(:minute_fraction, profile)
-    :second => check_form(:second_fraction, profile)
-  }
-}
-
-fn check_form(form: Form, profile: Profile) fails Problem {
-  if not profile.permits(form) { fail :not_permitted(form) }
-}
-
-table precision_form(precision: Precision) -> Form {
-  :year   => :year_precision
-  :month  => :month_precision
-  :week   => :week_precision
-  :day    => :day_precision
-  :hour   => :hour_precision
-  :minute => :minute_precision
-  :second => :second_precision
 }

@@ -212,7 +212,7 @@ fn offset_in_minutes(written: WrittenOffset?) -> Offset? fails Problem {
   if offset.mark == '-' { -minutes } else { minutes }
 }
 
-fn precision_of(written: Written) -> Precision {
+pub fn precision_of(written: Written) -> Precision {
   written_time = written.time else return date_precision(written.date.fields)
   clock_precision(written_time.clock.last)
 }
@@ -221,6 +221,14 @@ table clock_precision(unit: Unit) -> Precision {
   :hour   => :hour
   :minute => :minute
   :second => :second
+}
+
+// The last unit of a timestamp's clock, or none if it's just a date.
+pub table clock_unit(precision: Precision) -> Unit? {
+  :year or :month or :week or :day => none
+  :hour                            => :hour
+  :minute                          => :minute
+  :second                          => :second
 }
 
 table date_precision(fields: DateFields) -> Precision {
