@@ -15,6 +15,9 @@ import ./syntax {
 
 const after_clock = ascii_set(".,Zz+-")
 
+// What an end that has no T stands for.
+type EndKind = date | time | ambiguous
+
 pub fn read_end(text: [u8], start: Written) -> Written fails Problem {
   proved require is_date_writable(start.date)
   claim if succeeds { spells_end(text, start, result) }
@@ -23,70 +26,73 @@ pub fn read_end(text: [u8], start: Written) -> Written fails Problem {
   }
 
   claim never fails :not_permitted(_)
-  claim if is_ambiguous(text, start) { fails :ambiguous_end }
+  claim if kind_of_end(text, start) is :ambiguous { fails :ambiguous_end }
+
+  if text is [' ', ..] { return read_after_space(text[1..], start) }
 
   (date_text, time_text) = split_before(text, separators)
   if time_text.first() is some(separator) {
-    // A stray space after the / mustn't turn the date in 2024-03-05/ 07 into seven o'clock.
-    starts_with_space = text is [' ', ..]
-    if starts_with_space and not is_bare_time(text[1..], start) { fail :malformed_date }
-
     day = if date_text.is_empty() { same_day(start) } else { read_end_date(date_text, start.date) }
-    time = read_time(separator, time_text[1..])
-
-    // Nor may it turn the minutes in T09:00/ 15 into an hour.
-    if starts_with_space and with_leading_fields(time.clock, start) is not none {
-      fail :malformed_date
-    }
-
-    return with_time(day, time, start)
+    return with_time(day, read_time(separator, time_text[1..]), start)
   }
 
-  if is_bare_time(text, start) { return read_bare_time(text, start) }
-  if is_ambiguous(text, start) { fail :ambiguous_end }
-
-  // After T09:00, 2025 and 2025-03 could be meant as 20:25, without and with an offset.
-  end = read_end_date(text, start.date)
-  if start.time is not none and end.date.fields.is_year_or_month() { fail :ambiguous_end }
-  end
+  match kind_of_end(text, start) {
+    :date => read_end_date(text, start.date)
+    :time => read_bare_time(text, start)
+    :ambiguous => fail :ambiguous_end
+  }
 }
 
-// Whether an end that has no T is a time. It goes by the shape of the text and never by its
-// numbers, so that two lines of one feed aren't read in different ways.
-fn is_bare_time(text: [u8], start: Written) -> Bool {
+// Decides how to read an end that has no T, which may still turn out to be malformed. It goes by
+// the shape of the text and never by its numbers, so that two lines of one feed aren't read in
+// different ways.
+fn kind_of_end(text: [u8], start: Written) -> EndKind {
   claim every time: WrittenTime {
-    if spells_time(text, time) { result == looks_like_time(time, start) }
+    if spells_time(text, time) { (result is :time) == looks_like_time(time, start) }
   }
 
   claim every end: Written {
-    if is_date_alone(text, start, end) { not result }
+    if is_date_alone(text, start, end) { result is :date }
   }
 
-  if is_ambiguous(text, start) { return false }
-
   (clock_text, _) = split_before(text, after_clock)
-  if clock_text.has(':') { return true }
+  if clock_text.has(':') { return :time }
+  start_time = start.time else return :date
 
-  start_time = start.time else return false
-  clock = read_clock(clock_text) else return false
-  if clock.style is :either { return true }
+  // 12-20 and 2024-04 could be dates, or times with the offsets -20 and -04. A start whose own
+  // offset is written like that shows that its writer may mean a time.
+  is_offset_alike = start_time.offset?.mark == '-' and start_time.offset?.size?.last == :hour
+  if is_hyphenated_pair(text) and not is_offset_alike { return :ambiguous }
 
-  is_start_compact = start.date.style is :compact or start_time.clock.style is :compact
-  is_whole_date = read_date(text) is some(date) and not date.fields.is_year_or_month()
-  is_start_compact and not is_whole_date
+  clock = read_clock(clock_text) else return :date
+  if clock.style is :either { return :time }
+
+  // What's left begins like a compact clock, as 1130, 2025-03 and 2024-066 all do.
+  date = read_date(text)
+  if date is some(given) and not given.fields.is_year_or_month() { return :date }
+  if start.date.style is :compact or start_time.clock.style is :compact { return :time }
+
+  // Even after T09:00, a year or a month such as 2025 or 2025-03 could be meant as 20:25.
+  if date is none { :date } else { :ambiguous }
 }
 
-// After a time, 12-20 and 2024-04 could be dates, or times with the offsets -20 and -04. A start
-// whose own offset is written like that shows that its writer means a time.
-fn is_ambiguous(text: [u8], start: Written) -> Bool {
-  start_time = start.time else return false
-  if start_time.offset?.mark == '-' and start_time.offset?.size?.last == :hour { return false }
-
+// Whether the text is NN-NN or NNNN-NN, where N is a digit.
+fn is_hyphenated_pair(text: [u8]) -> Bool {
   match text {
     [a, b, '-', c, d] => [a, b, c, d].all(byte => byte.is_digit())
     [a, b, c, d, '-', e, f] => [a, b, c, d, e, f].all(byte => byte.is_digit())
     else => false
   }
+}
+
+// A space after the / stands for a T only if what follows would be the same time without it. So it
+// can't turn the date in 2024-03-05/ 07, or the minutes in T09:00/ 15, into an hour.
+fn read_after_space(text: [u8], start: Written) -> Written fails Problem {
+  if kind_of_end(text, start) is not :time { fail :malformed_date }
+
+  time = read_time(' ', text)
+  if with_leading_fields(time.clock, start) is not none { fail :malformed_date }
+  with_time(same_day(start), time, start)
 }
 
 fn read_bare_time(text: [u8], start: Written) -> Written fails Problem {
