@@ -227,6 +227,8 @@ pub proof fn no_offset_is_made_up(text: Str, permitted: Profile) {
       and (every byte in end_text { byte is not ('Z' | 'z' | '+' | '-') }) {
     interval.end.offset == if interval.end.time is none { none } else { interval.start.offset }
   }
+
+  offset_of_unmarked_end(text.cut('/').1 else "")
 }
 
 // An end such as 12-20 or 2024-04 never comes back with a time, even with a space before it, unless
@@ -334,7 +336,7 @@ pub proof fn a_space_after_the_slash_changes_no_answer(
   } by {
     end_without_space(spaced.cut('/').1 else "", start, end)
     t_changes_nothing(end, permitted)
-    no_written_end_is_a_duration(plain, start, with_t(end))
+    no_written_end_is_a_duration(plain)
   }
 }
 

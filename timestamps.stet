@@ -4,6 +4,10 @@ pub module
 
 must not panic
 
+import ./src/acceptance {
+  are_in_order, direction_of, gives_offset, has_real_ends, is_acceptable,
+  is_acceptable_with_duration, is_worked_out,
+}
 import ./src/duration
 import ./src/duration_spelling { spells_duration, spells_with_duration }
 import ./src/duration_syntax { WrittenDuration, is_duration, read_duration }
@@ -11,15 +15,14 @@ import ./src/end_spelling { has_duration, no_written_end_is_a_duration, spells_i
 import ./src/form
 import ./src/fraction
 import ./src/interval
-import ./src/interval_end { read_end }
 import ./src/problem
-import ./src/profile {
-  are_in_one_style, check_duration_forms, check_forms, check_styles, check_worked_out_forms,
-  is_duration_permitted, is_permitted, is_worked_out_permitted,
+import ./src/profile { are_in_one_style, check_duration_forms, check_forms, is_duration_permitted }
+import ./src/sides {
+  join_ends, read_duration_side, read_end_side, read_timestamp_side, work_out_end,
 }
 import ./src/spelling { spells }
 import ./src/syntax { Written }
-import ./src/timestamp { Direction, can_count, count_from, counting_keeps_order, is_counted }
+import ./src/timestamp
 
 pub type Timestamp = timestamp.Timestamp
 pub type Interval = interval.Interval
@@ -34,9 +37,9 @@ pub type Form = form.Form
 pub type Problem = problem.Problem
 pub type Field = problem.Field
 
-// This has the ways in which feeds depart from ISO 8601. It lacks two forms that most people
-// read differently from the standard, to which the end of T09:00:00/11:30 is 09:11:30, and
-// 09:00-17:00 is one time with an offset.
+// The default profile. It permits every form but two, which are easily misread:
+// - An end that leaves out the hour. In ISO 8601, T09:00:00/11:30 ends at 09:11:30.
+// - An offset that no place keeps. In ISO 8601, 09:00-17:00 is one time, with the offset -17:00.
 pub const unambiguous: Profile = Profile.of(Form.all).without([:end_without_hour, :unusual_offset])
 
 // The forms that ISO 8601 has.
@@ -115,180 +118,54 @@ pub fn parse_duration(text: Str, permitted: Profile = unambiguous) -> Duration f
 pub fn parse_interval(text: Str, permitted: Profile = unambiguous) -> Interval fails Problem {
   claim never panics
   claim terminates
-  claim if succeeds and not has_duration(text) {
-    any start: Written {
-      any end: Written { spells_interval(text, start, end) }
-    }
-  }
+
+  // A text is accepted, or the profile blamed, only if it's well formed and both ends exist.
+  claim if succeeds or fails :not_permitted(_) { has_real_ends(text) }
 
   claim if succeeds and not is_duration(text.cut('/').0) {
     result.start == parse(text.cut('/').0, permitted)
   }
 
-  claim every start: Written {
-    every end: Written {
-      if succeeds and spells_interval(text, start, end) {
-        timestamp.means(start, result.start) and timestamp.means(end, result.end)
-      }
-    }
-  }
-
-  // A well-formed text is refused only for one of these reasons.
+  // Two well-formed ends are refused only for one of these reasons, and mean what was written.
   claim every start: Written {
     every end: Written {
       if spells_interval(text, start, end) {
         succeeds
-          == (is_acceptable(start, permitted)
-            and is_acceptable(end, permitted)
-            and (permitted.permits(:mixed_styles) or are_in_one_style(start, end))
-            and are_in_order(timestamp.resolve(start), timestamp.resolve(end)))
-      }
-    }
-  }
-
-  // The profile is blamed only if both ends are well formed, and exist.
-  claim if fails :not_permitted(_) {
-    has_duration(text) or any start: Written {
-      any end: Written {
-        spells_interval(text, start, end) and timestamp.is_real(start) and timestamp.is_real(end)
+            == (is_acceptable(start, permitted)
+              and is_acceptable(end, permitted)
+              and (permitted.permits(:mixed_styles) or are_in_one_style(start, end))
+              and are_in_order(timestamp.resolve(start), timestamp.resolve(end)))
+          and if succeeds {
+            timestamp.means(start, result.start) and timestamp.means(end, result.end)
+          }
       }
     }
   }
 
   // The same goes for a timestamp and a duration.
-  spec direction = if is_duration(text.cut('/').0) {
-    Direction.backwards
-  } else {
-    Direction.forwards
-  }
-
-  claim if has_duration(text) and (succeeds or fails :not_permitted(_)) {
-    any given: Written {
-      any written: WrittenDuration {
-        spells_with_duration(text, given, written) and can_work_out(given, direction, written)
-      }
-    }
-  }
-
   claim every given: Written {
     every written: WrittenDuration {
       if spells_with_duration(text, given, written) {
-        succeeds == may_work_out(given, direction, written, permitted)
-          and if succeeds { is_worked_out(given, direction, written, result) }
+        succeeds == is_acceptable_with_duration(given, direction_of(text), written, permitted)
+          and if succeeds { is_worked_out(given, direction_of(text), written, result) }
       }
     }
   }
 
-  prove every start: Written {
-    every end: Written {
-      if spells_interval(text, start, end) { not has_duration(text) }
-    }
+  proof no_written_end_is_a_duration(text)
+
+  (left, after_slash) = text.cut('/')
+  right = after_slash else fail :missing_slash
+  prove has_duration(text) == (is_duration(left) or is_duration(right))
+  if is_duration(left) {
+    length = read_duration_side(left)
+    return work_out_end(read_timestamp_side(right), :backwards, length, permitted)
   }
 
-  (start_text, after_slash) = text.cut('/')
-  end_text = after_slash else fail :missing_slash
-  prove has_duration(text) == (is_duration(start_text) or is_duration(end_text))
-  if is_duration(start_text) {
-    return parse_duration_and_end(start_text, end_text, permitted)
+  start = read_timestamp_side(left)
+  if is_duration(right) {
+    return work_out_end(start, :forwards, read_duration_side(right), permitted)
   }
 
-  if is_duration(end_text) {
-    return parse_start_and_duration(start_text, end_text, permitted)
-  }
-
-  start = syntax.read_timestamp(start_text)
-  start_stamp = timestamp.resolve(start)
-  end = read_end(end_text, start)
-  end_stamp = timestamp.resolve(end)
-
-  // These are the ends that the claim about `not_permitted` asks for.
-  prove spells_interval(text, start, end) and timestamp.is_real(start) and timestamp.is_real(end)
-
-  check_forms(start, permitted)
-  check_forms(end, permitted)
-  check_styles(start, end, permitted)
-  interval.between(start_stamp, end_stamp)
-}
-
-fn parse_start_and_duration(start_text: Str, duration_text: Str, permitted: Profile) -> Interval
-    fails Problem {
-  written_start = syntax.read_timestamp(start_text)
-  start = timestamp.resolve(written_start)
-  written = read_duration(duration_text)
-  span = duration.resolve(written)
-  end = count_from(start, :forwards, span, written)
-
-  check_forms(written_start, permitted)
-  check_duration_forms(written, permitted)
-  check_worked_out_forms(end, permitted)
-  proof counting_keeps_order(start, :forwards, span, written, end)
-  interval.between(start, end)
-}
-
-fn parse_duration_and_end(duration_text: Str, end_text: Str, permitted: Profile) -> Interval
-    fails Problem {
-  written = read_duration(duration_text)
-  span = duration.resolve(written)
-  written_end = syntax.read_timestamp(end_text)
-  end = timestamp.resolve(written_end)
-  start = count_from(end, :backwards, span, written)
-
-  check_duration_forms(written, permitted)
-  check_forms(written_end, permitted)
-  check_worked_out_forms(start, permitted)
-  proof counting_keeps_order(end, :backwards, span, written, start)
-  interval.between(start, end)
-}
-
-spec fn is_acceptable(written: Written, permitted: Profile) -> Bool {
-  timestamp.is_real(written) and is_permitted(written, permitted)
-}
-
-// Whether both sides exist, and so does the end that they lead to.
-spec fn can_work_out(given: Written, direction: Direction, written: WrittenDuration) -> Bool {
-  timestamp.resolve(given) returns stamp
-    and duration.resolve(written) returns span
-    and can_count(stamp, direction, span, written)
-}
-
-spec fn may_work_out(
-  given: Written,
-  direction: Direction,
-  written: WrittenDuration,
-  permitted: Profile,
-) -> Bool {
-  timestamp.resolve(given) returns stamp
-    and duration.resolve(written) returns span
-    and count_from(stamp, direction, span, written) returns other
-    and is_permitted(given, permitted)
-    and is_duration_permitted(written, permitted)
-    and is_worked_out_permitted(other, permitted)
-}
-
-spec fn is_worked_out(
-  given: Written,
-  direction: Direction,
-  written: WrittenDuration,
-  ends: Interval,
-) -> Bool {
-  (stamp, other) = if direction is :forwards {
-    (ends.start, ends.end)
-  } else {
-    (ends.end, ends.start)
-  }
-
-  timestamp.means(given, stamp)
-    and duration.resolve(written) returns span
-    and is_counted(stamp, direction, span, written, other)
-}
-
-spec fn are_in_order(start: Timestamp, end: Timestamp) -> Bool {
-  not interval.has_offset_on_one_time(start, end) and not timestamp.is_earlier(end, start)
-}
-
-// Whether a Z or a sign comes anywhere after the mark that starts the time.
-spec fn gives_offset(text: [u8]) -> Bool {
-  any i in 0..text.size {
-    text[i] is 'T' | 't' | ' ' and any j in i + 1..text.size { text[j] is 'Z' | 'z' | '+' | '-' }
-  }
+  join_ends(start, read_end_side(right, start), permitted)
 }

@@ -25,6 +25,18 @@ proof fn bytes_of_end(text: [u8], start: Written, end: Written, permitted: Profi
   }
 }
 
+proof fn offset_of_unmarked_end(text: [u8]) {
+  claim every start: Written {
+    every end: Written {
+      if spells_end(text, start, end)
+          and end.time is some(time)
+          and (every byte in text { byte is not ('Z' | 'z' | '+' | '-') }) {
+        time.offset == start.time?.offset
+      }
+    }
+  }
+}
+
 proof fn bytes_of_time(text: [u8], time: WrittenTime) {
   claim if spells_time(text, time) { has_only_marks_of(text, time) }
 }

@@ -11,8 +11,12 @@ pub spec fn spells_interval(text: [u8], start: Written, end: Written) -> Bool {
   text.cut('/') is (before, some(after)) and spells(before, start) and spells_end(after, start, end)
 }
 
-pub proof fn no_written_end_is_a_duration(text: [u8], start: Written, end: Written) {
-  claim if spells_interval(text, start, end) { not has_duration(text) }
+pub proof fn no_written_end_is_a_duration(text: [u8]) {
+  claim every start: Written {
+    every end: Written {
+      if spells_interval(text, start, end) { not has_duration(text) }
+    }
+  }
 }
 
 pub spec fn has_duration(text: [u8]) -> Bool {
