@@ -83,21 +83,6 @@ pub fn count_from(
   Timestamp { date, time: clock, offset: stamp.offset, precision }
 }
 
-fn last_unit(written: WrittenDuration) -> Precision {
-  if written.time is some(parts) { return clock_precision(parts.last_unit()) }
-  if written.date.days is not none { return :day }
-  if written.date.weeks is not none { return :week }
-  if written.date.months is not none { :month } else { :year }
-}
-
-fn finer(a: Precision, b: Precision) -> Precision {
-  // Weeks don't line up with years or months.
-  if (a, b) is (:week, :year | :month) | (:year | :month, :week) { return :day }
-  if Int(a) > Int(b) { a } else { b }
-}
-
-fn has_clock(precision: Precision) -> Bool { precision is :hour | :minute | :second }
-
 fn Timestamp.second_of_day(self) -> Int {
   clock = @time else return 0
   clock.hour * 3600 + clock.minute * 60 + clock.second

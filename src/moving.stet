@@ -2,8 +2,6 @@
 
 part of timestamp
 
-const minutes_in_day = 24 * 60
-
 // The same instant, on a clock that's this many minutes ahead of universal time. An hour becomes a
 // minute unless the offsets differ by whole hours. A timestamp with no offset comes back as it is.
 pub fn Timestamp.at_offset(self, offset: Offset) -> Timestamp fails Problem {
