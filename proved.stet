@@ -1,10 +1,15 @@
-// Laws about the package as a whole.
+// Laws about the package as a whole, by subject. Their lemmas are in proofs/.
+//
+// Only the laws about the spellings of a day are stated by the grammar. The others speak just of
+// a text's bytes and of the values that a caller sees. So they don't share a mistake in the
+// grammar, or in how forms are found.
 
-part proofs/durations, proofs/marks, proofs/spaces, proofs/styles
+part proofs/days, proofs/durations, proofs/ends, proofs/marks, proofs/spaces, proofs/styles
+part proofs/values
 
 import time { Date, Offset }
 import ./src/calendar { DateFields }
-import ./src/duration
+import ./src/duration { Duration }
 import ./src/duration_spelling { spells_duration, spells_with_duration }
 import ./src/duration_syntax { WrittenDuration }
 import ./src/end_spelling {
@@ -24,121 +29,7 @@ import ./timestamps {
   unambiguous,
 }
 
-// This names every form, so a new one can't join a ready profile until someone has decided that.
-spec fn is_in_iso_8601(form: Form) -> Bool {
-  match form {
-    :calendar_date | :week_date | :ordinal_date | :compact | :punctuated => true
-    :year_precision | :month_precision | :week_precision | :day_precision => true
-    :hour_precision | :minute_precision | :second_precision => true
-    :hour_fraction | :minute_fraction | :second_fraction | :decimal_comma => true
-    :time_without_offset | :z_offset | :numeric_offset | :hour_offset | :unusual_offset => true
-    :end_of_day | :leap_second | :shortened_end | :end_without_hour | :duration => true
-    :mixed_styles | :negative_zero_offset | :space_separator | :lower_case => false
-  }
-}
-
-// This follows the grammar in section 5.6 of the RFC.
-spec fn is_in_rfc_3339(form: Form) -> Bool {
-  match form {
-    :calendar_date | :punctuated | :second_precision | :second_fraction | :leap_second => true
-    :z_offset | :numeric_offset | :negative_zero_offset | :unusual_offset | :lower_case => true
-    :week_date | :ordinal_date | :compact | :mixed_styles => false
-    :year_precision | :month_precision | :week_precision | :day_precision => false
-    :hour_precision | :minute_precision | :hour_fraction | :minute_fraction => false
-    :decimal_comma | :time_without_offset | :hour_offset | :space_separator | :end_of_day => false
-    :shortened_end | :end_without_hour | :duration => false
-  }
-}
-
-pub proof fn what_the_ready_profiles_hold(form: Form) {
-  claim unambiguous.permits(form) == (form is not (:end_without_hour | :unusual_offset))
-  claim iso_8601.permits(form) == is_in_iso_8601(form)
-  claim rfc_3339.permits(form) == is_in_rfc_3339(form)
-}
-
-// A caller never gets a negative length, even by subtracting one end's moment from the other's,
-// despite rounding and leap seconds.
-pub proof fn no_length_is_negative(interval: Interval) {
-  claim interval.length().seconds >= 0
-  claim if interval.start.moment() is some(start) and interval.end.moment() is some(end) {
-    start <= end
-  }
-
-  rounding_keeps_order(fraction_digits(interval.end), fraction_digits(interval.start))
-}
-
-// With no years or months, an interval is exactly as long as its duration, to the last digit.
-pub proof fn an_interval_is_as_long_as_its_duration(text: Str, permitted: Profile) {
-  spec before = text.cut('/').0
-  spec after = text.cut('/').1 else ""
-  spec duration_text = if before.bytes is ['P', ..] { before } else { after }
-  claim if parse_interval(text, permitted) returns interval
-      and parse_duration(duration_text, permitted) returns span
-      and span.months == 0 {
-    interval.length().seconds == span.days * 86_400 + span.seconds
-      and interval.length().fraction == span.fraction
-  }
-
-  if parse_interval(text, permitted) returns interval
-      and parse_duration(duration_text, permitted) returns span
-      and span.months == 0 {
-    prove every given: Written {
-      every written: WrittenDuration {
-        if spells_with_duration(text, given, written) { is_as_long(interval.length(), span) }
-      }
-    } by {
-      prove duration.resolve(written) == span
-      if before.bytes is not ['P', ..] {
-        counting_gives_length(
-          interval.start,
-          :forwards,
-          span,
-          written,
-          interval.end,
-          interval.length(),
-        )
-      } else {
-        counting_gives_length(
-          interval.end,
-          :backwards,
-          span,
-          written,
-          interval.start,
-          interval.length(),
-        )
-      }
-    }
-  }
-}
-
-// Neither starts before the other, which `is_before` decides to the last digit.
-pub proof fn a_move_keeps_the_instant(stamp: Timestamp, offset: Offset) {
-  claim if stamp.at_offset(offset) returns moved {
-    moved.is_before(stamp) == false
-      and stamp.is_before(moved) == false
-      and moved.moment() == stamp.moment()
-  }
-}
-
-pub proof fn a_move_can_be_undone(stamp: Timestamp, offset: Offset) {
-  claim if stamp.offset is some(first_offset) and stamp.at_offset(offset) returns moved {
-    moved.at_offset(first_offset) returns back
-      and back.date == stamp.date
-      and back.time == stamp.time
-  }
-}
-
-// Any interval is exactly as long after a move as before, or the move is refused.
-pub proof fn a_move_keeps_the_length(interval: Interval, offset: Offset) {
-  claim if interval.at_offset(offset) returns moved { moved.length() == interval.length() }
-
-  // Unless just one end has an offset, an interval moves whenever its ends do.
-  claim if (interval.start.offset is none) == (interval.end.offset is none)
-      and interval.start.at_offset(offset) succeeds
-      and interval.end.at_offset(offset) succeeds {
-    interval.at_offset(offset) succeeds
-  }
-}
+// ---- Spellings of a day ----
 
 // Each of a day's six spellings is accepted, and gives that day. Its week and its day of the year
 // come from std here, and not from this package's calendar.
@@ -172,18 +63,6 @@ pub proof fn every_spelling_gives_the_day(text: Str, date: Date, style: Style) {
   }
 }
 
-proof fn day_is_read(text: Str, date: Date, fields: DateFields, style: Style) {
-  spec written = Written { date: WrittenDate { fields, style }, time: none }
-  claim if spells(text, written) and fields.names(date) { parse(text).date == date }
-}
-
-proof fn std_has_the_same_weeks(date: Date) {
-  spec year = date.iso_week().0
-  spec week = date.iso_week().1
-  claim year <= 9999 and 1 <= week <= 53
-  claim if year >= 0 { DateFields.week_day(year, week, date.weekday()).names(date) }
-}
-
 // With a time after them too, two spellings of one day give equal timestamps.
 pub proof fn the_spelling_of_a_day_changes_nothing(
   texts: (Str, Str),
@@ -200,24 +79,44 @@ pub proof fn the_spelling_of_a_day_changes_nothing(
   }
 }
 
-// The laws from here on look only at a text's bytes and at the result. So they don't share a
-// mistake in the grammar, or in how forms are found.
+// ---- The second 60 ----
 
-// The timestamp beside a duration is kept just as it's read alone, and the end that's worked out
-// has its offset, or none.
-pub proof fn a_duration_leaves_its_timestamp_alone(text: Str, permitted: Profile) {
-  require text.cut('/').1 is not none
-
-  spec before = text.cut('/').0
-  spec after = text.cut('/').1 else ""
-  claim if has_duration(text) and parse_interval(text, permitted) returns interval {
-    interval.start.offset == interval.end.offset
-      and if before.bytes is ['P', ..] {
-        parse_duration(before, permitted) succeeds and interval.end == parse(after, permitted)
-      } else {
-        interval.start == parse(before, permitted) and parse_duration(after, permitted) succeeds
-      }
+pub proof fn no_leap_second_is_in_mid_month(text: Str, permitted: Profile) {
+  claim if parse(text, permitted) returns stamp { not is_mid_month_leap_second(stamp) }
+  claim if parse_interval(text, permitted) returns interval {
+    not is_mid_month_leap_second(interval.start) and not is_mid_month_leap_second(interval.end)
   }
+}
+
+spec fn is_mid_month_leap_second(stamp: Timestamp) -> Bool {
+  Date { year, month, day } = stamp.date
+  stamp.time?.second == 60 and 1 < day < time.days_in_month(year, month)
+}
+
+// ---- Written ends ----
+
+// An end that's a timestamp by itself keeps all that it gives. A year or a month is left out, since
+// after 20240305T09-05, 1130 is a time, and 1130-05 is a time with an offset. The end is read
+// alone under a profile of its own, since without a borrowed offset it can need other forms.
+pub proof fn a_whole_end_is_kept(
+  text: Str,
+  end_text: Str,
+  permitted: Profile,
+  any_profile: Profile,
+) {
+  require text.cut('/').1 is some(after) and after == end_text
+  claim if parse_interval(text, permitted) returns interval
+      and parse(end_text, any_profile) returns alone
+      and alone.precision is not (:year | :month) {
+    interval.end.date == alone.date
+      and interval.end.time == alone.time
+      and interval.end.precision == alone.precision
+      and (alone.offset is none or interval.end.offset == alone.offset)
+  }
+
+  prove if parse(end_text, any_profile) succeeds { not begins_with_p(end_text) }
+
+  a_duration_leaves_its_timestamp_alone(text, permitted)
 }
 
 // An end with no Z and no sign has the start's offset if it has a time, and otherwise has none.
@@ -241,30 +140,14 @@ pub proof fn no_date_becomes_a_time(text: Str, permitted: Profile) {
     interval.start.offset is not none and start_text is [.., '-', _, _]
   }
 
-  prove every given: Written {
-    every written: WrittenDuration {
-      if spells_with_duration(text, given, written) {
-        start_text is ['P', ..] and given.time is none
-      }
-    }
-  }
-
-  prove every start: Written {
-    every end: Written {
-      if spells_interval(text, start, end) and end.time is not none {
-        start.time?.offset?.mark == '-' and start.time?.offset?.size?.last == :hour
-      }
-    }
-  } by {
-    // This spares the prover a long search through ends that start with a space.
-    end_without_space(text.cut('/').1 else "", start, end)
-  }
+  sides_of_date_shaped_end(text)
 }
 
 // After any other start with a time, every profile gives the same reason for refusing such an end.
-pub proof fn a_date_after_a_time_is_ambiguous(text: Str, permitted: Profile, other: Profile) {
+// The start only has to be valid under some profile, so `permitted` may be one that refuses it.
+pub proof fn a_date_after_a_time_is_ambiguous(text: Str, permitted: Profile, any_profile: Profile) {
   claim if text.cut('/') is (start_text, some(end_text))
-      and parse(start_text, other) returns start
+      and parse(start_text, any_profile) returns start
       and start.time is not none
       and start_text.bytes is not [.., '-', _, _]
       and has_date_shape(end_text) {
@@ -272,7 +155,8 @@ pub proof fn a_date_after_a_time_is_ambiguous(text: Str, permitted: Profile, oth
   }
 
   // This spares the prover a long search through durations.
-  prove if parse(text.cut('/').0, other) succeeds and has_date_shape(text.cut('/').1 else "") {
+  prove if parse(text.cut('/').0, any_profile) succeeds
+      and has_date_shape(text.cut('/').1 else "") {
     not has_duration(text)
   }
 }
@@ -284,24 +168,6 @@ spec fn has_date_shape(text: [u8]) -> Bool {
   }
 }
 
-// An end that's a timestamp by itself keeps all that it gives. A year or a month is left out, since
-// after 20240305T09-05, 1130 is a time, and 1130-05 is a time with an offset.
-pub proof fn a_whole_end_is_kept(text: Str, end_text: Str, permitted: Profile, other: Profile) {
-  require text.cut('/').1 is some(after) and after == end_text
-  claim if parse_interval(text, permitted) returns interval
-      and parse(end_text, other) returns alone
-      and alone.precision is not (:year | :month) {
-    interval.end.date == alone.date
-      and interval.end.time == alone.time
-      and interval.end.precision == alone.precision
-      and (alone.offset is none or interval.end.offset == alone.offset)
-  }
-
-  prove if parse(end_text, other) succeeds { end_text.bytes is not ['P', ..] }
-
-  a_duration_leaves_its_timestamp_alone(text, permitted)
-}
-
 // A stray space after the slash may get a text refused, but it never changes what a text means, or
 // gets one accepted.
 pub proof fn a_space_after_the_slash_changes_no_answer(
@@ -309,143 +175,64 @@ pub proof fn a_space_after_the_slash_changes_no_answer(
   plain: Str,
   permitted: Profile,
 ) {
-  require spaced.cut('/') is (start_text, some(spaced_end))
-    and plain.cut('/') is (same_start_text, some(plain_end))
-    and start_text == same_start_text
-    and spaced_end.bytes == [' '] + plain_end.bytes
+  require has_extra_space(spaced, plain)
   claim if parse_interval(spaced, permitted) returns interval {
     parse_interval(plain, permitted) returns same and same == interval
   }
 
-  prove every given: Written {
-    every written: WrittenDuration { not spells_with_duration(spaced, given, written) }
+  interval_without_space(spaced, plain, permitted)
+}
+
+// Whether the two texts differ by just a space straight after the slash.
+spec fn has_extra_space(spaced: Str, plain: Str) -> Bool {
+  spaced.cut('/') is (start_text, some(spaced_end))
+    and plain.cut('/') is (same_start_text, some(plain_end))
+    and start_text == same_start_text
+    and spaced_end.bytes == [' '] + plain_end.bytes
+}
+
+// ---- Lengths and durations ----
+
+// A caller never gets a negative length, even by subtracting one end's moment from the other's,
+// despite rounding and leap seconds.
+pub proof fn no_length_is_negative(interval: Interval) {
+  claim interval.length().seconds >= 0
+  claim if interval.start.moment() is some(start) and interval.end.moment() is some(end) {
+    start <= end
   }
 
-  prove if parse_interval(spaced, permitted) succeeds { not has_duration(spaced) }
-  prove every start: Written {
-    every end: Written {
-      if spells_interval(spaced, start, end) and is_real(end) and is_permitted(end, permitted) {
-        spells_interval(plain, start, with_t(end))
-          and is_real(with_t(end))
-          and is_permitted(with_t(end), permitted)
-          and resolve(with_t(end)) == resolve(end)
-          and are_in_one_style(start, with_t(end)) == are_in_one_style(start, end)
-          and not has_duration(plain)
-      }
-    }
-  } by {
-    end_without_space(spaced.cut('/').1 else "", start, end)
-    t_changes_nothing(end, permitted)
-    no_written_end_is_a_duration(plain)
+  rounding_keeps_order(fraction_digits(interval.end), fraction_digits(interval.start))
+}
+
+// With no years or months, an interval is exactly as long as its duration, to the last digit.
+pub proof fn an_interval_is_as_long_as_its_duration(text: Str, permitted: Profile) {
+  claim if parse_interval(text, permitted) returns interval
+      and parse_duration(duration_side(text), permitted) returns span
+      and span.months == 0 {
+    interval.length().seconds == span.days * 86_400 + span.seconds
+      and interval.length().fraction == span.fraction
+  }
+
+  if parse_interval(text, permitted) returns interval
+      and parse_duration(duration_side(text), permitted) returns span {
+    length_of_worked_out_interval(text, permitted, interval, span)
   }
 }
 
-// An interval that plainly has both styles is refused by every profile that lacks mixed_styles.
-pub proof fn no_mix_slips_past_a_profile(text: Str, permitted: Profile) {
+// The timestamp beside a duration is kept just as it's read alone, and the end that's worked out
+// has its offset, or none.
+pub proof fn a_duration_leaves_its_timestamp_alone(text: Str, permitted: Profile) {
+  require text.cut('/').1 is not none
+
   spec before = text.cut('/').0
   spec after = text.cut('/').1 else ""
-  spec is_mixed = (starts_compact(before) or starts_compact(after))
-    and (shows_punctuation(before) or shows_punctuation(after))
-  claim if is_mixed and parse_interval(text, permitted) succeeds {
-    permitted.permits(:mixed_styles)
-  }
-
-  prove every start: Written {
-    every end: Written {
-      if is_mixed and spells_interval(text, start, end) { not are_in_one_style(start, end) }
-    }
-  } by {
-    style_of_timestamp(before, start)
-    style_of_end(after, start, end)
-  }
-
-  prove every given: Written {
-    every written: WrittenDuration {
-      if is_mixed
-          and spells_with_duration(text, given, written)
-          and is_permitted(given, permitted) {
-        permitted.permits(:mixed_styles)
+  claim if has_duration(text) and parse_interval(text, permitted) returns interval {
+    interval.start.offset == interval.end.offset
+      and if begins_with_p(before) {
+        parse_duration(before, permitted) succeeds and interval.end == parse(after, permitted)
+      } else {
+        interval.start == parse(before, permitted) and parse_duration(after, permitted) succeeds
       }
-    }
-  } by {
-    style_of_timestamp(if before.bytes is ['P', ..] { after } else { before }, given)
-    bytes_of_duration(if before.bytes is ['P', ..] { before } else { after }, written)
-  }
-}
-
-// As in 20240305, 2024065 or 2024W10.
-spec fn starts_compact(text: [u8]) -> Bool {
-  text.size > 4 and (every byte in text[..4] { byte.is_digit() }) and text[4] is '0'..='9' | 'W'
-}
-
-// As in 09:30, 2024-03-05 or 2024-W10.
-spec fn shows_punctuation(text: [u8]) -> Bool {
-  text.has(':') or text is [_, _, _, _, '-', _, _, '-', ..] | [_, _, _, _, '-', 'W', ..]
-}
-
-pub proof fn no_leap_second_is_in_mid_month(text: Str, permitted: Profile) {
-  claim if parse(text, permitted) returns stamp { not is_mid_month_leap_second(stamp) }
-  claim if parse_interval(text, permitted) returns interval {
-    not is_mid_month_leap_second(interval.start) and not is_mid_month_leap_second(interval.end)
-  }
-}
-
-pub proof fn no_leap_second_is_moved_to_mid_month(stamp: Timestamp, offset: Offset) {
-  claim if stamp.at_offset(offset) returns moved { not is_mid_month_leap_second(moved) }
-}
-
-spec fn is_mid_month_leap_second(stamp: Timestamp) -> Bool {
-  Date { year, month, day } = stamp.date
-  stamp.time?.second == 60 and 1 < day < time.days_in_month(year, month)
-}
-
-pub proof fn no_value_slips_past_a_profile(text: Str, permitted: Profile) {
-  claim if parse(text, permitted) returns stamp { is_value_permitted(stamp, permitted) }
-  claim if parse_interval(text, permitted) returns interval {
-    is_value_permitted(interval.start, permitted) and is_value_permitted(interval.end, permitted)
-  }
-
-  // Each value means some fields whose forms were checked.
-  prove every written: Written {
-    every stamp: Timestamp {
-      if means(written, stamp) and is_permitted(written, permitted) {
-        is_value_permitted(stamp, permitted)
-      }
-    }
-  }
-}
-
-// A duration has a law of its own, since the W of P2W isn't a week date.
-pub proof fn no_mark_slips_past_a_profile(text: Str, permitted: Profile) {
-  claim if parse(text, permitted) succeeds { are_bytes_permitted(text, permitted) }
-  claim if parse_interval(text, permitted) succeeds and text.cut('/') is (before, some(after)) {
-    (before.bytes is ['P', ..] or are_bytes_permitted(before, permitted))
-      and (after.bytes is ['P', ..] or are_bytes_permitted(after, permitted))
-  }
-
-  if text.cut('/') is (before, some(after)) {
-    a_duration_leaves_its_timestamp_alone(text, permitted)
-    prove every end: Written {
-      if spells(after, end) and is_permitted(end, permitted) {
-        are_bytes_permitted(after, permitted)
-      }
-    }
-
-    prove every start: Written {
-      every end: Written {
-        if spells_end(after, start, end) and is_permitted(end, permitted) {
-          are_bytes_permitted(after, permitted)
-        }
-      }
-    } by {
-      bytes_of_end(after, start, end, permitted)
-    }
-
-    prove every start: Written {
-      if spells(before, start) and is_permitted(start, permitted) {
-        are_bytes_permitted(before, permitted)
-      }
-    }
   }
 }
 
@@ -465,31 +252,95 @@ pub proof fn no_duration_slips_past_a_profile(text: Str, permitted: Profile) {
     }
   }
 
-  prove every written: WrittenDuration {
-    if spells_duration(text, written) {
-      has_only_duration_bytes(text) and shows_its_fraction(text, written)
-    }
-  } by {
-    // This ties the text's bytes to the fields whose forms were checked.
-    bytes_of_duration(text, written)
+  bytes_of_any_duration(text)
+}
+
+// The side of the slash that holds the duration, if either does.
+spec fn duration_side(text: Str) -> Str {
+  (before, after) = text.cut('/')
+  if begins_with_p(before) { before } else { after else "" }
+}
+
+// Such a side of an interval is a duration. This is kept apart from the code's `is_duration`, so
+// that one slip can't change both.
+spec fn begins_with_p(side: [u8]) -> Bool { side is ['P', ..] }
+
+// ---- Moves ----
+
+// Neither starts before the other, which `is_before` decides to the last digit.
+pub proof fn a_move_keeps_the_instant(stamp: Timestamp, offset: Offset) {
+  claim if stamp.at_offset(offset) returns moved {
+    moved.is_before(stamp) == false
+      and stamp.is_before(moved) == false
+      and moved.moment() == stamp.moment()
   }
 }
 
-spec fn are_bytes_permitted(text: [u8], profile: Profile) -> Bool {
-  every byte in text { is_byte_permitted(byte, profile) }
+pub proof fn a_move_can_be_undone(stamp: Timestamp, offset: Offset) {
+  claim if stamp.offset is some(first_offset) and stamp.at_offset(offset) returns moved {
+    moved.at_offset(first_offset) returns back
+      and back.date == stamp.date
+      and back.time == stamp.time
+  }
 }
 
-spec fn is_byte_permitted(byte: u8, profile: Profile) -> Bool {
-  match byte {
-    'W' => profile.permits(:week_date)
-    ':' => profile.permits(:punctuated)
-    ' ' => profile.permits(:space_separator)
-    ',' => profile.permits(:decimal_comma)
-    '+' => profile.permits(:numeric_offset)
-    'Z' => profile.permits(:z_offset)
-    't' | 'z' => profile.permits(:lower_case)
-    else => true
+// Any interval is exactly as long after a move as before, or the move is refused.
+pub proof fn a_move_keeps_the_length(interval: Interval, offset: Offset) {
+  claim if interval.at_offset(offset) returns moved { moved.length() == interval.length() }
+
+  // Unless just one end has an offset, an interval moves whenever its ends do.
+  claim if (interval.start.offset is none) == (interval.end.offset is none)
+      and interval.start.at_offset(offset) succeeds
+      and interval.end.at_offset(offset) succeeds {
+    interval.at_offset(offset) succeeds
   }
+}
+
+pub proof fn no_leap_second_is_moved_to_mid_month(stamp: Timestamp, offset: Offset) {
+  claim if stamp.at_offset(offset) returns moved { not is_mid_month_leap_second(moved) }
+}
+
+// ---- Profiles ----
+
+pub proof fn what_the_ready_profiles_hold(form: Form) {
+  claim unambiguous.permits(form) == (form is not (:end_without_hour | :unusual_offset))
+  claim iso_8601.permits(form) == is_in_iso_8601(form)
+  claim rfc_3339.permits(form) == is_in_rfc_3339(form)
+}
+
+// This names every form, so a new one can't join a ready profile until someone has decided that.
+spec fn is_in_iso_8601(form: Form) -> Bool {
+  match form {
+    :calendar_date | :week_date | :ordinal_date | :compact | :punctuated => true
+    :year_precision | :month_precision | :week_precision | :day_precision => true
+    :hour_precision | :minute_precision | :second_precision => true
+    :hour_fraction | :minute_fraction | :second_fraction | :decimal_comma => true
+    :time_without_offset | :z_offset | :numeric_offset | :hour_offset | :unusual_offset => true
+    :end_of_day | :leap_second | :shortened_end | :end_without_hour | :duration => true
+    :mixed_styles | :negative_zero_offset | :space_separator | :lower_case => false
+  }
+}
+
+// This follows the grammar in section 5.6 of the RFC.
+spec fn is_in_rfc_3339(form: Form) -> Bool {
+  match form {
+    :calendar_date | :punctuated | :second_precision | :second_fraction | :leap_second => true
+    :z_offset | :numeric_offset | :negative_zero_offset | :unusual_offset | :lower_case => true
+    :week_date | :ordinal_date | :compact | :mixed_styles => false
+    :year_precision | :month_precision | :week_precision | :day_precision => false
+    :hour_precision | :minute_precision | :hour_fraction | :minute_fraction => false
+    :decimal_comma | :time_without_offset | :hour_offset | :space_separator | :end_of_day => false
+    :shortened_end | :end_without_hour | :duration => false
+  }
+}
+
+pub proof fn no_value_slips_past_a_profile(text: Str, permitted: Profile) {
+  claim if parse(text, permitted) returns stamp { is_value_permitted(stamp, permitted) }
+  claim if parse_interval(text, permitted) returns interval {
+    is_value_permitted(interval.start, permitted) and is_value_permitted(interval.end, permitted)
+  }
+
+  forms_cover_values(permitted)
 }
 
 spec fn is_value_permitted(stamp: Timestamp, profile: Profile) -> Bool {
@@ -512,4 +363,61 @@ spec fn is_value_permitted(stamp: Timestamp, profile: Profile) -> Bool {
     and if stamp.offset is some(offset) {
       -720 <= offset <= 840 or profile.permits(:unusual_offset)
     }
+}
+
+// A duration has a law of its own, since the W of P2W isn't a week date.
+pub proof fn no_mark_slips_past_a_profile(text: Str, permitted: Profile) {
+  claim if parse(text, permitted) succeeds { are_bytes_permitted(text, permitted) }
+  claim if parse_interval(text, permitted) succeeds and text.cut('/') is (before, some(after)) {
+    (begins_with_p(before) or are_bytes_permitted(before, permitted))
+      and (begins_with_p(after) or are_bytes_permitted(after, permitted))
+  }
+
+  if text.cut('/') is (before, some(after)) {
+    a_duration_leaves_its_timestamp_alone(text, permitted)
+    bytes_of_sides(before, after, permitted)
+  }
+}
+
+spec fn are_bytes_permitted(text: [u8], profile: Profile) -> Bool {
+  every byte in text { is_byte_permitted(byte, profile) }
+}
+
+spec fn is_byte_permitted(byte: u8, profile: Profile) -> Bool {
+  match byte {
+    'W' => profile.permits(:week_date)
+    ':' => profile.permits(:punctuated)
+    ' ' => profile.permits(:space_separator)
+    ',' => profile.permits(:decimal_comma)
+    '+' => profile.permits(:numeric_offset)
+    'Z' => profile.permits(:z_offset)
+    't' | 'z' => profile.permits(:lower_case)
+    else => true
+  }
+}
+
+// An interval that plainly has both styles is refused by every profile that lacks mixed_styles.
+pub proof fn no_mix_slips_past_a_profile(text: Str, permitted: Profile) {
+  claim if shows_both_styles(text) and parse_interval(text, permitted) succeeds {
+    permitted.permits(:mixed_styles)
+  }
+
+  styles_of_sides(text, permitted)
+}
+
+spec fn shows_both_styles(text: Str) -> Bool {
+  before = text.cut('/').0
+  after = text.cut('/').1 else ""
+  (starts_compact(before) or starts_compact(after))
+    and (shows_punctuation(before) or shows_punctuation(after))
+}
+
+// As in 20240305, 2024065 or 2024W10.
+spec fn starts_compact(text: [u8]) -> Bool {
+  text.size > 4 and (every byte in text[..4] { byte.is_digit() }) and text[4] is '0'..='9' | 'W'
+}
+
+// As in 09:30, 2024-03-05 or 2024-W10.
+spec fn shows_punctuation(text: [u8]) -> Bool {
+  text.has(':') or text is [_, _, _, _, '-', _, _, '-', ..] | [_, _, _, _, '-', 'W', ..]
 }

@@ -1,6 +1,28 @@
-// Shows that each mark in an interval's end belongs to one of the forms that are found in it.
+// Shows that each mark in either end of an interval belongs to a form that's found in that end.
 
 part of proved
+
+proof fn bytes_of_sides(before: Str, after: Str, permitted: Profile) {
+  claim every end: Written {
+    if spells(after, end) and is_permitted(end, permitted) { are_bytes_permitted(after, permitted) }
+  }
+
+  claim every start: Written {
+    every end: Written {
+      if spells_end(after, start, end) and is_permitted(end, permitted) {
+        are_bytes_permitted(after, permitted)
+      }
+    }
+  } by {
+    bytes_of_end(after, start, end, permitted)
+  }
+
+  claim every start: Written {
+    if spells(before, start) and is_permitted(start, permitted) {
+      are_bytes_permitted(before, permitted)
+    }
+  }
+}
 
 proof fn bytes_of_end(text: [u8], start: Written, end: Written, permitted: Profile) {
   require spells_end(text, start, end), is_permitted(end, permitted)
@@ -21,18 +43,6 @@ proof fn bytes_of_end(text: [u8], start: Written, end: Written, permitted: Profi
     if separator_at is some(at) {
       prove are_bytes_permitted(text[..at], permitted)
       prove is_byte_permitted(text[at], permitted)
-    }
-  }
-}
-
-proof fn offset_of_unmarked_end(text: [u8]) {
-  claim every start: Written {
-    every end: Written {
-      if spells_end(text, start, end)
-          and end.time is some(time)
-          and (every byte in text { byte is not ('Z' | 'z' | '+' | '-') }) {
-        time.offset == start.time?.offset
-      }
     }
   }
 }
