@@ -1,6 +1,7 @@
 import timestamps {
-  Form, Problem, Profile, iso_8601, parse, parse_duration, parse_interval, rfc_3339, unambiguous,
+  Problem, iso_8601, parse, parse_duration, parse_interval, rfc_3339, unambiguous,
 }
+import ./helpers { form_names, needed_forms }
 
 // The months, the days, the seconds and the fraction's digits.
 fn parts(text: Str) -> (Int, Int, Int, Text) {
@@ -71,18 +72,8 @@ test "each whole number is at most 999999999999" {
   expect parse_duration(too_large, each(unambiguous, rfc_3339)) fails :out_of_range(:duration)
 }
 
-// The forms that the text is refused without. It has to be accepted with only those.
 fn forms(text: Str) -> Text {
-  var needed = List<Form>()
-  for form in Form.all {
-    _ = parse_duration(text, unambiguous.without([form])) catch problem {
-      expect problem == :not_permitted(form)
-      needed.push(form)
-    }
-  }
-
-  expect parse_duration(text, Profile.of(needed)) == parse_duration(text)
-  needed.map(form => form.name).join(" ")
+  form_names(needed_forms(unambiguous, profile => parse_duration(text, profile)))
 }
 
 test forms {

@@ -1,10 +1,10 @@
 // Spells generated values in every way, and compares what's read with plain arithmetic on them.
-// Nothing here calls the package to find out what to expect.
+// The instants, lengths and refusals that are expected never come from the package. Some tests also
+// compare an interval's end with what `parse` gives for it in full, which the first test checks.
 
 import time { Date }
-import timestamps { Duration, Form, Profile, parse, parse_interval }
-
-const everything: Profile = Profile.of(Form.all)
+import timestamps { Duration, parse, parse_interval }
+import ./helpers { everything }
 
 type Notation = calendar | week | ordinal
 type FieldCount = Int where 1 <= it <= 3

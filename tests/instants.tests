@@ -1,7 +1,6 @@
 import time
-import timestamps { Profile, parse, unambiguous }
-
-const any_offset: Profile = unambiguous.allowing([:unusual_offset])
+import timestamps { parse }
+import ./helpers { any_offset }
 
 fn moment(text: Str) -> Moment {
   parse(text, any_offset).moment() else panic("it has an offset")

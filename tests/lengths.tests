@@ -1,6 +1,5 @@
-import timestamps { Profile, parse_duration, parse_interval, unambiguous }
-
-const any_offset: Profile = unambiguous.allowing([:unusual_offset])
+import timestamps { parse_duration, parse_interval }
+import ./helpers { any_offset }
 
 fn length(text: Str) -> Text { "{parse_interval(text, any_offset).length()}" }
 

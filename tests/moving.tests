@@ -1,7 +1,6 @@
 import time { Offset }
-import timestamps { Problem, Profile, parse, parse_interval, unambiguous }
-
-const any_offset: Profile = unambiguous.allowing([:unusual_offset])
+import timestamps { Problem, parse, parse_interval }
+import ./helpers { any_offset }
 
 fn moved(text: Str, offset: Offset) -> Text { "{parse(text, any_offset).at_offset(offset)}" }
 
@@ -124,7 +123,7 @@ test "an interval with an offset on just one end can't be moved to another" {
 
 expect "{Problem.offset_on_one_end}" == "only one of the two ends has an offset"
 
-test "a move is refused alike whether a time would near a bare date, reach it or pass it" {
+test "with an offset on just one end, a move is refused however far it goes" {
   late_start = "2024-03-05T{each("18", "23")}:00-05:00/2024-03-06"
   expect moved_interval(late_start, each(-240, -239, 0)) fails :offset_on_one_end
   expect moved_interval("2024-03-05T23:00:00.0000001Z/2024-03-06", 60) fails :offset_on_one_end

@@ -1,19 +1,8 @@
-import timestamps { Form, Profile, iso_8601, unambiguous, parse, parse_interval, rfc_3339 }
+import timestamps { iso_8601, unambiguous, parse, parse_interval, rfc_3339 }
+import ./helpers { everything, form_names, needed_forms }
 
-const everything: Profile = Profile.of(Form.all)
-
-// The forms that the text is refused without. It has to be accepted with only those.
 fn forms(text: Str) -> Text {
-  var needed = List<Form>()
-  for form in Form.all {
-    _ = parse(text, unambiguous.without([form])) catch problem {
-      expect problem == :not_permitted(form)
-      needed.push(form)
-    }
-  }
-
-  expect parse(text, Profile.of(needed)) == parse(text)
-  needed.map(form => form.name).join(" ")
+  form_names(needed_forms(unambiguous, profile => parse(text, profile)))
 }
 
 test "a date needs exactly the forms that it's written in" {
@@ -52,19 +41,9 @@ test time_forms {
 
 // The forms that an interval is refused without, apart from those that its start needs by itself.
 fn end_forms(start: Str, end: Str) -> Text {
-  var needed = List<Form>(), added = List<Form>()
-  for form in Form.all {
-    profile = everything.without([form])
-    _ = parse_interval("{start}/{end}", profile) catch problem {
-      expect problem == :not_permitted(form)
-      needed.push(form)
-      _ = parse(start, profile) catch _ { continue }
-      added.push(form)
-    }
-  }
-
-  expect parse_interval("{start}/{end}", Profile.of(needed)) succeeds
-  added.map(form => form.name).join(" ")
+  needed = needed_forms(everything, profile => parse_interval("{start}/{end}", profile))
+  own = needed_forms(everything, profile => parse(start, profile))
+  form_names(needed.filter(form => not own.has(form)))
 }
 
 test end_forms {

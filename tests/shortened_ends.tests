@@ -1,4 +1,7 @@
-import timestamps { Problem, iso_8601, parse, parse_interval, rfc_3339, unambiguous }
+import timestamps { Problem, Profile, iso_8601, parse, parse_interval, rfc_3339, unambiguous }
+import ./helpers { any_offset }
+
+const any_shortened_end: Profile = unambiguous.allowing([:end_without_hour])
 
 fn end_of(text: Str) -> Text { "{parse_interval(text).end}" }
 
@@ -135,7 +138,6 @@ test "after an offset like -05, an end that looks like a time with such an offse
   expect parse_interval("2024-03-05T09:00-05/2024-04") fails :ambiguous_end
 
   text = "2024-03-05T09{each("-05", "-00")}/{each("", " ")}12-20"
-  any_offset = unambiguous.allowing([:unusual_offset])
   expect "{parse_interval(text, any_offset).end}" == "2024-03-05T12-20:00"
 }
 
@@ -187,17 +189,17 @@ test "every kind of end with a time gets the start's offset, or keeps its own" {
     ("2024-065T09", "070T11", "2024-03-10T11"),
   )
   for offset in ["", "Z", "-00:00", "+01:00", "-0330", "-03", "+14"] {
-    everything = unambiguous.allowing([:end_without_hour])
-    expect parse_interval("{start}{offset}/{end}", everything).end == parse("{in_full}{offset}")
+    expect parse_interval("{start}{offset}/{end}", any_shortened_end).end
+      == parse("{in_full}{offset}")
 
     for own in ["-05", "-05:00"] {
       with_own = "{start}{offset}/{end}{own}"
       if "{end}{own}" is "45-05" | "00-05" and offset != "-03" {
-        expect parse_interval(with_own, everything) fails :ambiguous_end
+        expect parse_interval(with_own, any_shortened_end) fails :ambiguous_end
       } else if offset.is_empty() {
-        expect parse_interval(with_own, everything) fails :offset_on_one_end
+        expect parse_interval(with_own, any_shortened_end) fails :offset_on_one_end
       } else {
-        expect parse_interval(with_own, everything).end == parse("{in_full}-05")
+        expect parse_interval(with_own, any_shortened_end).end == parse("{in_full}-05")
       }
     }
   }
@@ -242,7 +244,7 @@ test "a space after the slash doesn't turn the first field of an end into its ho
     "2024-03-05T09:00:00/ 11:30",
     "20240305T090000Z/ 2024-04",
   )
-  permitted = each(unambiguous, unambiguous.allowing([:end_without_hour]))
+  permitted = each(unambiguous, any_shortened_end)
   expect parse_interval(text, permitted) fails :malformed_date
 }
 

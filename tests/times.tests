@@ -1,4 +1,5 @@
 import timestamps { parse, rfc_3339, unambiguous }
+import ./helpers { any_offset }
 
 fn shown(text: Str) -> Text { "{parse(text)}" }
 
@@ -40,9 +41,7 @@ test "a missing offset isn't universal time" {
   expect parse("2024-03-05T09:30") != parse("2024-03-05T09:30Z")
 }
 
-fn offset(text: Str) -> Int? {
-  parse("2024-03-05T09:30{text}", unambiguous.allowing([:unusual_offset])).offset
-}
+fn offset(text: Str) -> Int? { parse("2024-03-05T09:30{text}", any_offset).offset }
 
 test offset {
   "Z"      => 0

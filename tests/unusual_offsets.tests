@@ -1,6 +1,5 @@
 import timestamps { Form, Problem, Profile, iso_8601, parse, parse_interval, rfc_3339, unambiguous }
-
-const any_offset: Profile = unambiguous.allowing([:unusual_offset])
+import ./helpers { any_offset }
 
 test "the default profile refuses an offset that no place keeps" {
   text = each(

@@ -1,6 +1,7 @@
 import timestamps {
-  Form, Problem, Profile, iso_8601, parse, parse_duration, parse_interval, rfc_3339, unambiguous,
+  Problem, Profile, iso_8601, parse, parse_duration, parse_interval, rfc_3339, unambiguous,
 }
+import ./helpers { form_names, needed_forms }
 
 test "the result is an ordinary interval" {
   expect parse_interval("2024-03-05T23:00+01:00/PT1H30M")
@@ -135,23 +136,12 @@ test "a duration goes with both styles, and isn't a shortened end" {
 
 // The forms that the interval is refused without, apart from those that a side needs by itself.
 fn added_forms(stamp: Str, span: Str) -> Text {
-  var added = List<Form>()
-  for form in Form.all {
-    profile = unambiguous.without([form])
-    problem = refusal("{stamp}/{span}", profile)
-    expect refusal("{span}/{stamp}", profile) == problem
-    _ = (parse(stamp, profile), parse_duration(span, profile)) catch own {
-      expect problem == own
-      continue
-    }
+  needed = needed_forms(unambiguous, profile => parse_interval("{stamp}/{span}", profile))
+  expect needed_forms(unambiguous, profile => parse_interval("{span}/{stamp}", profile)) == needed
 
-    if problem is not none {
-      expect problem == :not_permitted(form)
-      added.push(form)
-    }
-  }
-
-  added.map(form => form.name).join(" ")
+  own = needed_forms(unambiguous, profile => (parse(stamp, profile), parse_duration(span, profile)))
+  expect own.all(form => needed.has(form))
+  form_names(needed.filter(form => not own.has(form)))
 }
 
 test added_forms {
