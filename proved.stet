@@ -159,6 +159,8 @@ pub proof fn a_date_after_a_time_is_ambiguous(text: Str, permitted: Profile, any
       and has_date_shape(text.cut('/').1 else "") {
     not has_duration(text)
   }
+
+  bytes_of_hour_offset(text.cut('/').0)
 }
 
 // Whether the text is NN-NN or NNNN-NN, where N is a digit.

@@ -167,5 +167,9 @@ pub fn parse_interval(text: Str, permitted: Profile = unambiguous) -> Interval f
     return work_out_end(start, :forwards, read_duration_side(right), permitted)
   }
 
-  join_ends(start, read_end_side(right, start), permitted)
+  end = read_end_side(right, start)
+
+  // These are the ends that `has_real_ends` asks for.
+  prove spells_interval(text, start.written, end.written)
+  join_ends(start, end, permitted)
 }

@@ -35,3 +35,13 @@ proof fn sides_of_date_shaped_end(text: Str) {
     end_without_space(text.cut('/').1 else "", start, end)
   }
 }
+
+proof fn bytes_of_hour_offset(text: [u8]) {
+  claim every start: Written {
+    if spells(text, start)
+        and start.time?.offset?.mark == '-'
+        and start.time?.offset?.size?.last == :hour {
+      text is [.., '-', _, _]
+    }
+  }
+}

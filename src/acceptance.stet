@@ -37,7 +37,11 @@ pub spec fn direction_of(text: [u8]) -> Direction {
 }
 
 // Whether both sides exist, and so does the end that they lead to.
-spec fn missing_end_exists(given: Written, direction: Direction, written: WrittenDuration) -> Bool {
+pub spec fn missing_end_exists(
+  given: Written,
+  direction: Direction,
+  written: WrittenDuration,
+) -> Bool {
   timestamp.resolve(given) returns stamp
     and duration.resolve(written) returns span
     and can_count(stamp, direction, span, written)

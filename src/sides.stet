@@ -1,8 +1,9 @@
 // Reads the two sides of an interval's /, and makes an interval of them. Both sides and any
 // worked-out end have to exist before the profile is asked about any of them.
 
-import ./acceptance { is_worked_out }
+import ./acceptance { is_acceptable_with_duration, is_worked_out, missing_end_exists }
 import ./duration { Duration }
+import ./duration_spelling { spells_duration }
 import ./duration_syntax { WrittenDuration, read_duration }
 import ./end_spelling { spells_end }
 import ./interval { Interval }
@@ -10,11 +11,10 @@ import ./interval_end { read_end }
 import ./problem { Problem }
 import ./profile {
   Profile, check_duration_forms, check_forms, check_styles, check_worked_out_forms,
-  is_duration_permitted, is_permitted, is_worked_out_permitted,
 }
 import ./spelling { is_date_writable, spells }
 import ./syntax { Written, read_timestamp }
-import ./timestamp { Direction, Timestamp, can_count, count_from, counting_keeps_order }
+import ./timestamp { Direction, Timestamp, count_from, counting_keeps_order }
 
 pub data TimestampSide { written: Written, stamp: Timestamp }
 pub data DurationSide { written: WrittenDuration, span: Duration }
@@ -46,6 +46,9 @@ pub fn read_end_side(text: Str, start: TimestampSide) -> TimestampSide fails Pro
 }
 
 pub fn read_duration_side(text: Str) -> DurationSide fails Problem {
+  claim if succeeds { spells_duration(text, result.written) }
+  claim never fails :not_permitted(_)
+
   written = read_duration(text)
   span = duration.resolve(written)
   DurationSide { written, span }
@@ -66,20 +69,16 @@ pub fn work_out_end(
   length: DurationSide,
   permitted: Profile,
 ) -> Interval fails Problem {
-  proved require timestamp.means(given.written, given.stamp)
+  proved require timestamp.resolve(given.written) returns stamp and stamp == given.stamp
   proved require duration.resolve(length.written) returns span and span == length.span
-  claim succeeds
-    == (count_from(given.stamp, direction, length.span, length.written) returns counted
-      and is_permitted(given.written, permitted)
-      and is_duration_permitted(length.written, permitted)
-      and is_worked_out_permitted(counted, permitted))
-
-  claim if fails :not_permitted(_) {
-    can_count(given.stamp, direction, length.span, length.written)
+  claim succeeds == is_acceptable_with_duration(given.written, direction, length.written, permitted)
+  claim if succeeds or fails :not_permitted(_) {
+    missing_end_exists(given.written, direction, length.written)
   }
 
   claim if succeeds {
     is_worked_out(given.written, direction, length.written, result)
+      and given.stamp == if direction is :forwards { result.start } else { result.end }
   }
 
   other = count_from(given.stamp, direction, length.span, length.written)
