@@ -17,6 +17,7 @@ import ./src/end_spelling {
 }
 import ./src/fraction { rounding_keeps_order }
 import ./src/profile { are_in_one_style, fits_style, is_permitted }
+import ./src/sides { read_end_side, read_timestamp_side }
 import ./src/spelling {
   four_digits, last_digit, punctuation, spells, spells_time, three_digits, two_digits,
 }
@@ -116,6 +117,8 @@ pub proof fn a_whole_end_is_kept(
 
   prove if parse(end_text, any_profile) succeeds { not begins_with_p(end_text) }
 
+  side_is_read_as_alone(end_text, any_profile)
+  whole_end_is_read_as_alone(text.cut('/').0, end_text)
   a_duration_leaves_its_timestamp_alone(text, permitted)
 }
 
@@ -160,7 +163,8 @@ pub proof fn a_date_after_a_time_is_ambiguous(text: Str, permitted: Profile, any
     not has_duration(text)
   }
 
-  bytes_of_hour_offset(text.cut('/').0)
+  side_is_read_as_alone(text.cut('/').0, any_profile)
+  date_shaped_end_is_refused(text.cut('/').0, text.cut('/').1 else "")
 }
 
 // Whether the text is NN-NN or NNNN-NN, where N is a digit.

@@ -36,12 +36,37 @@ proof fn sides_of_date_shaped_end(text: Str) {
   }
 }
 
-proof fn bytes_of_hour_offset(text: [u8]) {
-  claim every start: Written {
-    if spells(text, start)
-        and start.time?.offset?.mark == '-'
-        and start.time?.offset?.size?.last == :hour {
-      text is [.., '-', _, _]
-    }
+proof fn side_is_read_as_alone(text: Str, permitted: Profile) {
+  claim if parse(text, permitted) returns stamp {
+    read_timestamp_side(text) returns side and side.stamp == stamp
+  }
+}
+
+proof fn date_shaped_end_is_refused(start_text: Str, end_text: Str) {
+  claim if read_timestamp_side(start_text) returns start
+      and start.stamp.time is not none
+      and start_text.bytes is not [.., '-', _, _]
+      and has_date_shape(end_text) {
+    read_end_side(end_text, start) fails :ambiguous_end
+  }
+
+  prove if read_timestamp_side(start_text) returns start
+      and start.written.time?.offset is some(offset)
+      and offset.mark == '-'
+      and offset.size?.last == :hour {
+    start_text.bytes is [.., '-', _, _]
+  }
+}
+
+proof fn whole_end_is_read_as_alone(start_text: Str, end_text: Str) {
+  claim if read_timestamp_side(start_text) returns start
+      and read_end_side(end_text, start) returns end
+      and read_timestamp_side(end_text) returns alone
+      and alone.stamp.precision is not (:year | :month) {
+    end.written.date == alone.written.date
+      and end.written.time?.clock == alone.written.time?.clock
+      and end.written.time?.decimals == alone.written.time?.decimals
+      and (alone.written.time?.offset is none
+        or end.written.time?.offset == alone.written.time?.offset)
   }
 }
